@@ -1,0 +1,141 @@
+// Turns a file into a Plan. README.md describes the language.
+import graph
+import ./plan { Call, Effect, Fault, Plan, Scenario, Service, Step, Traffic }
+import ./tokens { Tokens }
+
+type Parser { tokens: Tokens, plan: Plan = Plan {}, service_names: Map<Text, ServiceName> = Map() }
+
+// A service may be called above its declaration, so it gets its id when it's first mentioned.
+type ServiceName { id: Size, first_at: Size, declared_at: Size? = none }
+
+pub fn parse(text: Str) -> Plan {
+  var parser = Parser { tokens: Tokens(text) }
+  while not parser.tokens.is_at_end() { parser.declaration() }
+  parser.check_services()
+  if parser.plan.scenarios.is_empty() { fail parser.tokens.expected("a `scenario` to run") }
+
+  take parser.plan
+}
+
+fn Parser.declaration(edit self) {
+  if @tokens.eat("service") { return @service() }
+  if @tokens.eat("scenario") { return @scenario() }
+  fail @tokens.expected("`service` or `scenario`")
+}
+
+fn Parser.service_id(edit self) -> Size {
+  name = @tokens.name("a service's name")
+  if @service_names.get(name.text) is some(known) { return known.id }
+
+  id = @plan.services.size
+  @service_names[name.text] = ServiceName { id, first_at: name.at }
+  @plan.services.push(Service { name: name.text })
+  id
+}
+
+fn Parser.service(edit self) {
+  at = @tokens.offset()
+  id = @service_id()
+  var service = Service { name: @plan.services[id].name }
+  if replace(edit @service_names[service.name].declared_at, at) is not none {
+    fail @tokens.error(at, "service `{service.name}` is declared twice")
+  }
+
+  @tokens.symbol("\{")
+  while not @tokens.eat_symbol("}") { service.steps.push(@step(id)) }
+  @plan.services[id] = service
+}
+
+fn Parser.step(edit self, service: Size) -> Step {
+  if @tokens.eat("work") { return :work(@tokens.duration()) }
+  if @tokens.eat("call") { return :call(@call(service)) }
+  fail @tokens.expected("`work`, `call` or `}`")
+}
+
+fn Parser.call(edit self, caller: Size) -> Size {
+  callee = @service_id()
+  @finish_call(caller, callee)
+}
+
+fn Parser.finish_call(edit self, caller: Size?, callee: Size) -> Size {
+  @plan.calls.push(Call { caller, callee })
+  @plan.calls.size - 1
+}
+
+fn Parser.scenario(edit self) {
+  name = @tokens.name("a scenario's name")
+  if @plan.scenarios.any(other => other.name == name.text) {
+    fail @tokens.error(name.at, "scenario `{name.text}` is declared twice")
+  }
+
+  var scenario = Scenario { name: name.text }
+  @tokens.symbol("\{")
+  while not @tokens.eat_symbol("}") {
+    if @tokens.eat("request") {
+      scenario.traffic.push(@traffic())
+    } else if @tokens.eat("slow") {
+      service = @service_id()
+      @tokens.keyword("by")
+      delay = @tokens.duration()
+      scenario.faults.push(@finish_fault(service, :slow(delay)))
+    } else if @tokens.eat("down") {
+      service = @service_id()
+      scenario.faults.push(@finish_fault(service, :down))
+    } else {
+      fail @tokens.expected("`request`, `slow`, `down` or `}`")
+    }
+  }
+
+  if scenario.traffic.is_empty() {
+    fail @tokens.error(name.at, "scenario `{name.text}` has no `request`")
+  }
+
+  @plan.scenarios.push(scenario)
+}
+
+fn Parser.traffic(edit self) -> Traffic {
+  callee = @service_id()
+  first_at = if @tokens.eat("at") { @tokens.duration() } else { 0 }
+  if not @tokens.eat("times") {
+    return Traffic { call: @finish_call(none, callee), first_at }
+  }
+
+  count = @tokens.count()
+  @tokens.keyword("every")
+  interval = @tokens.duration()
+  Traffic { call: @finish_call(none, callee), first_at, count, interval }
+}
+
+fn Parser.finish_fault(edit self, service: Size, effect: Effect) -> Fault {
+  from = if @tokens.eat("from") { @tokens.duration() } else { 0 }
+  at = @tokens.offset()
+  if not @tokens.eat("until") { return Fault { service, effect, from } }
+
+  until = @tokens.duration()
+  if until <= from { fail @tokens.error(at, "a fault has to end after it begins") }
+
+  Fault { service, effect, from, until }
+}
+
+// Every service has to be declared. None may lead back to itself, since a service always takes the
+// same steps, and so would never stop.
+fn Parser.check_services(self) {
+  var declared_at = List<Size>()
+  for name, mention in @service_names {
+    declared_at.push(
+      mention.declared_at
+        else fail @tokens.error(mention.first_at, "there's no service named `{name}`")
+    )
+  }
+
+  var callees = List.filled(@plan.services.size, List<Int>())
+  for call in @plan.calls {
+    if call.caller is some(caller) { callees[caller].push(call.callee) }
+  }
+
+  _ = graph.Graph.of_lists(callees).reverse_toposort() catch cycle {
+    names = cycle.nodes.map(id => @plan.services[id].name)
+    route = names.join(" -> ")
+    fail @tokens.error(declared_at[cycle.nodes[0]], "calls go in a circle: {route} -> {names[0]}")
+  }
+}

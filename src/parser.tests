@@ -1,0 +1,59 @@
+fn problem(text: Str) -> Text {
+  _ = parse(text) catch e { return "{e.line}:{e.column}: {e.message}" }
+  "accepted"
+}
+
+test "services may be called before they're declared" {
+  plan = parse(`service web { work 2s call db-1 } service db-1 {} scenario s { request web }`)
+  expect plan.services
+    == [Service { name: "web", steps: [:work(2000), :call(0)] }, Service { name: "db-1" }]
+  expect plan.calls == [Call { caller: 0, callee: 1 }, Call { caller: none, callee: 0 }]
+}
+
+test "a scenario has requests and faults" {
+  plan = parse("""
+    service a \{}  # a comment
+    scenario busy \{
+      request a at 1m times 3 every 10ms
+      slow a by 1h from 5ms
+      down a until 9ms
+    }
+    """)
+  expect plan.scenarios == [
+    Scenario {
+      name: "busy",
+      traffic: [Traffic { call: 0, first_at: 60_000, count: 3, interval: 10 }],
+      faults: [
+        Fault { service: 0, effect: :slow(3_600_000), from: 5 },
+        Fault { service: 0, effect: :down, until: 9 },
+      ],
+    },
+  ]
+}
+
+test "a mistake is reported with its line and column" {
+  expect problem("") == "1:1: expected a `scenario` to run, but found the end of the file"
+  expect problem("\n  service é") == "2:11: expected a service's name, but found `é`"
+  expect problem(`service a { call b }`) == "1:18: there's no service named `b`"
+  expect problem(`service a {} service a {}`) == "1:22: service `a` is declared twice"
+  expect problem(`scenario s {}`) == "1:10: scenario `s` has no `request`"
+  expect problem(`scenario s { request a } scenario s`) == "1:35: scenario `s` is declared twice"
+  expect problem(`scenario s { down a from 1s until 1s }`)
+    == "1:29: a fault has to end after it begins"
+}
+
+test "numbers are checked as they're read" {
+  expect problem(`service a { work 5 }`) == "1:18: `5` isn't a whole number of ms, s, m or h"
+  expect problem(`service a { work 1.5s }`) == "1:18: `1.5s` isn't a whole number of ms, s, m or h"
+  expect problem(`service a { work -1s }`)
+    == "1:18: expected a duration, such as 250ms or 2s, but found `-1s`"
+  expect problem(`service a { work 9999999999999999h }`) == "1:18: `9999999999999999h` is too large"
+  expect problem(`scenario s { request a times 0`) == "1:30: a count has to be at least 1"
+  expect problem(`scenario s { request a times 2s`) == "1:30: expected a count, but found `2s`"
+}
+
+test "services can't call each other in a circle" {
+  expect problem(`service a { call a }`) == "1:9: calls go in a circle: a -> a"
+  expect problem(`service a { call b } service b { call a }`)
+    == "1:9: calls go in a circle: a -> b -> a"
+}

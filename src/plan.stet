@@ -1,0 +1,37 @@
+// What a file describes: who calls whom, and the scenarios to put them through.
+import ./millis { Millis }
+
+pub type Count = Int where it >= 1
+
+// Services and calls refer to each other by their positions in these lists.
+pub data Plan {
+  services: List<Service> = [],
+  calls: List<Call> = [],
+  scenarios: List<Scenario> = [],
+}
+
+pub data Service { name: Text, steps: List<Step> = [] }
+
+pub type Step = work(Millis) | call(Size)
+
+// One place in the file where a service, or a scenario's client, calls a service.
+pub data Call { caller: Size?, callee: Size }
+
+pub data Scenario { name: Text, traffic: List<Traffic> = [], faults: List<Fault> = [] }
+
+// A series of `count` requests, `interval` apart.
+pub data Traffic { call: Size, first_at: Millis = 0, count: Count = 1, interval: Millis = 0 }
+
+pub data Fault { service: Size, effect: Effect, from: Millis = 0, until: Millis? = none }
+
+pub type Effect = slow(Millis) | down
+
+pub fn Fault.hits(self, service: Size, arrival: Millis) -> Bool {
+  service == @service and arrival >= @from and not (@until is some(end) and arrival >= end)
+}
+
+test "a fault includes its start and excludes its end" {
+  fault = Fault { service: 0, effect: :down, from: 10, until: 20 }
+  expect [9, 10, 19, 20].map(at => fault.hits(0, at)) == [false, true, true, false]
+  expect not fault.hits(1, 15)
+}
