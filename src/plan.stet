@@ -26,7 +26,23 @@ pub data Fault { service: Size, effect: Effect, from: Millis = 0, until: Millis?
 
 pub type Effect = slow(Millis) | down
 
-pub fn Fault.hits(self, service: Size, arrival: Millis) -> Bool {
+// Delays that overlap add up.
+pub fn Scenario.delay(self, service: Size, arrival: Millis) -> Millis {
+  var total: Millis = 0
+  for fault in @faults {
+    if fault.effect is :slow(delay) and fault.hits(service, arrival) {
+      total = millis.add(total, delay)
+    }
+  }
+
+  total
+}
+
+pub fn Scenario.is_down(self, service: Size, arrival: Millis) -> Bool {
+  @faults.any(fault => fault.effect is :down and fault.hits(service, arrival))
+}
+
+fn Fault.hits(self, service: Size, arrival: Millis) -> Bool {
   service == @service and arrival >= @from and not (@until is some(end) and arrival >= end)
 }
 

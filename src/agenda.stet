@@ -1,0 +1,40 @@
+// The virtual clock, and the events that are waiting for it.
+import ./millis { Millis }
+
+// Of the events at one instant, a lower rank goes first. Equal ranks go in the order of adding.
+pub type Rank = (Int, Int)
+
+type Entry<T> { at: Millis, rank: Rank, serial: Int, event: T }
+
+pub type Agenda<T> { pub readonly now: Millis = 0, entries: Heap<Entry<T>>, added: Int = 0 }
+
+pub fn Agenda.new() -> Agenda<T> { Agenda { entries: Heap() } }
+
+pub fn Agenda.add(edit self, at: Millis, rank: Rank, take event: T) {
+  require at >= @now
+
+  @entries.push(Entry { at, rank, serial: @added, event }, (a, b) => is_before(a, b))
+  @added += 1
+}
+
+// Moves the clock to the next event, and returns that event.
+pub fn Agenda.advance(edit self) -> T? {
+  entry = try @entries.pop((a, b) => is_before(a, b))
+  @now = entry.at
+  take entry.event
+}
+
+fn is_before<T>(a: Entry<T>, b: Entry<T>) -> Bool {
+  (a.at, a.rank, a.serial) < (b.at, b.rank, b.serial)
+}
+
+test "events come out by time, then by rank, and then as they went in" (events: List<(u8, Bool)>) {
+  var agenda = Agenda<Int>.new(), expected = List<(Int, Bool, Int)>()
+  for index, (at, is_late) in events {
+    agenda.add(at, (if is_late { 1 } else { 0 }, 0), index)
+    expected.push((at, is_late, index))
+  }
+
+  for (at, _, index) in expected.sorted() { expect agenda.advance() == index and agenda.now == at }
+  expect agenda.advance() is none
+}

@@ -1,0 +1,115 @@
+// Runs a scenario on the virtual clock. Each span is a small state machine: `start` sets it going,
+// and `hear` tells it how a child ended. Either one returns an outcome if the span is then done.
+import ./agenda { Agenda, Rank }
+import ./millis { Millis }
+import ./plan { Plan, Scenario }
+import ./spans { Outcome, Spans, Task }
+
+pub data Run { spans: Spans }
+
+type Event = start(span: Size) | work_done(span: Size) | arrival(traffic: Size, number: Int)
+
+// What a span has to remember while it runs.
+type Progress { next_step: Size = 0 }
+
+type Simulation {
+  plan: read Plan,
+  scenario: read Scenario,
+  agenda: Agenda<Event>,
+  spans: Spans,
+  progress: List<Progress> = [],  // by the span's id
+}
+
+pub fn run(plan: Plan, scenario: Scenario) -> Run {
+  var simulation = Simulation { plan, scenario, agenda: Agenda.new(), spans: Spans() }
+  for index, traffic in scenario.traffic {
+    simulation.schedule(traffic.first_at, :arrival(index, 1))
+  }
+
+  while simulation.agenda.advance() is some(event) { simulation.handle(event) }
+  if simulation.spans.all.any(span => span.ending is none) { panic("a call has no outcome") }
+
+  Run { spans: take simulation.spans }
+}
+
+// Orders the events at one instant. What's under way is dealt with before a new request arrives.
+fn Simulation.rank(self, event: Event) -> Rank {
+  match event {
+    :start(_) => (0, 0)
+    :work_done(_) => (1, 0)
+    :arrival(traffic, _) => (3, traffic)
+  }
+}
+
+fn Simulation.schedule(edit self, at: Millis, event: Event) { @agenda.add(at, @rank(event), event) }
+
+fn Simulation.after(self, delay: Millis) -> Millis { millis.add(@agenda.now, delay) }
+
+fn Simulation.handle(edit self, event: Event) {
+  match event {
+    :start(id) => if @start(id) is some(outcome) { @finish(id, outcome) }
+    :work_done(id) => @finish(id, :ok)
+    :arrival(index, number) => {
+      traffic = @scenario.traffic[index]
+      @open(none, :request(traffic.call))
+      if number < traffic.count {
+        @schedule(@after(traffic.interval), :arrival(index, number + 1))
+      }
+    }
+  }
+}
+
+fn Simulation.open(edit self, parent: Size?, task: Task) {
+  id = @spans.open(parent, task, @agenda.now)
+  @progress.push(Progress {})
+  @schedule(@agenda.now, :start(id))
+}
+
+// Ends a span, and then each span above it that this completes.
+fn Simulation.finish(edit self, first: Size, first_outcome: Outcome) {
+  var id = first, outcome = first_outcome
+  while @spans.end(id, outcome, @agenda.now) is some(parent) {
+    outcome = @hear(parent, outcome) else return
+    id = parent
+  }
+}
+
+fn Simulation.start(edit self, id: Size) -> Outcome? {
+  match @spans.all[id].task {
+    :request(call) => @open(id, :attempt(call))
+    :attempt(call) => @open(id, :serve(@plan.calls[call].callee))
+    :serve(service) => return @start_serving(id, service)
+    :work(duration) => @schedule(@after(duration), :work_done(id))
+  }
+
+  none
+}
+
+fn Simulation.hear(edit self, id: Size, outcome: Outcome) -> Outcome? {
+  match @spans.all[id].task {
+    :request(_) | :attempt(_) => outcome
+    :serve(service) => if outcome is :ok { @take_step(id, service) } else { :failed }
+    :work(_) => panic("work has no children")
+  }
+}
+
+// A service meets the faults that are in force as the call arrives. Their delays come first.
+fn Simulation.start_serving(edit self, id: Size, service: Size) -> Outcome? {
+  delay = @scenario.delay(service, @agenda.now)
+  if delay == 0 { return @take_step(id, service) }
+  @open(id, :work(delay))
+  none
+}
+
+fn Simulation.take_step(edit self, id: Size, service: Size) -> Outcome? {
+  if @scenario.is_down(service, @spans.all[id].started_at) { return :down }
+  step = @plan.services[service].steps.get(@progress[id].next_step) else return :ok
+
+  @progress[id].next_step += 1
+  match step {
+    :work(duration) => @open(id, :work(duration))
+    :call(call) => @open(id, :attempt(call))
+  }
+
+  none
+}

@@ -1,0 +1,48 @@
+import ./parser
+
+// Runs `script` as a scenario, and describes each span that `name` gives a name to.
+fn describe(services: Str, script: Str, name: fn(Plan, Task) -> Text?) -> List<Text> {
+  plan = parser.parse("{services} scenario test \{ {script} }")
+  run(plan, plan.scenarios[0]).spans.all.filter_map(span => {
+    "{try name(plan, span.task)} {span.started_at}-{span.end().at} {span.end().outcome.label}"
+  })
+}
+
+// What each client saw.
+fn requests(services: Str, script: Str) -> List<Text> {
+  describe(services, script, (plan, task) => {
+    :request(call) = task else return none
+    plan.services[plan.calls[call].callee].name
+  })
+}
+
+// What each service did, whether or not its caller was still waiting.
+fn served(services: Str, script: Str) -> List<Text> {
+  describe(services, script, (plan, task) => {
+    :serve(service) = task else return none
+    plan.services[service].name
+  })
+}
+
+const shop = `service web { work 5ms call db work 1ms } service db { work 10ms }`
+
+test "a service takes its steps in order" {
+  expect served(shop, "request web at 100ms") == ["web 100-116 ok", "db 105-115 ok"]
+}
+
+test "requests overlap, and each meets the faults in force when its call arrives" {
+  script = "request web times 3 every 10ms  slow db by 100ms until 25ms  slow db by 1s from 15ms"
+  expect requests(shop, script) == ["web 0-116 ok", "web 10-1126 ok", "web 20-1036 ok"]
+}
+
+test "an outage fails the caller, which takes no more steps" {
+  expect served(shop, "request web  down db") == ["web 0-5 failed", "db 5-5 down"]
+}
+
+test "a service that's both slow and down fails after the delay" {
+  expect served(shop, "request db  down db  slow db by 1s") == ["db 0-1000 down"]
+}
+
+test "a clock that would overflow is a failure" {
+  expect requests(shop, "request web at 9223372036854775800ms") fails millis.Overflow {}
+}
