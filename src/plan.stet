@@ -26,6 +26,8 @@ pub data Fault { service: Size, effect: Effect, from: Millis = 0, until: Millis?
 
 pub type Effect = slow(Millis) | down
 
+pub fn Plan.callee_name(self, call: Size) -> Str { @services[@calls[call].callee].name }
+
 // Delays that overlap add up.
 pub fn Scenario.delay(self, service: Size, arrival: Millis) -> Millis {
   var total: Millis = 0

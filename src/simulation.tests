@@ -12,7 +12,7 @@ fn describe(services: Str, script: Str, name: fn(Plan, Task) -> Text?) -> List<T
 fn requests(services: Str, script: Str) -> List<Text> {
   describe(services, script, (plan, task) => {
     :request(call) = task else return none
-    plan.services[plan.calls[call].callee].name
+    plan.callee_name(call)
   })
 }
 

@@ -1,0 +1,48 @@
+// Draws the call tree, with a row for each request and each attempt.
+import unicode
+import ./audit { Attempt, Audit, Request }
+import ./millis
+import ./plan { Plan }
+
+// An attempt that has yet to be drawn.
+type Branch { attempt: Size, indent: Text, is_last: Bool }
+
+pub fn draw(plan: Plan, audit: Audit) -> Text {
+  var rows: List<List<Text>> = [["CALL", "SENT", "ENDED", "OUTCOME"]]
+  for index, request in audit.requests {
+    rows.push(request_row(index + 1, request))
+    var pending = branches(request.children, "")
+    while pending.pop() is some(branch) {
+      attempt = audit.attempts[branch.attempt]
+      (joint, rail) = if branch.is_last { ("└─ ", "   ") } else { ("├─ ", "│  ") }
+      rows.push(attempt_row(plan, attempt, branch.indent + joint))
+      pending.append(branches(attempt.children, branch.indent + rail))
+    }
+  }
+
+  unicode.format_table(rows, [:left, :right, :right])
+}
+
+// Lists them backward, ready to be popped.
+fn branches(attempts: [Size], indent: Str) -> List<Branch> {
+  attempts.reversed()
+    .map(attempt => Branch { attempt, indent, is_last: attempts.last() == attempt })
+}
+
+fn request_row(number: Int, request: Request) -> List<Text> {
+  [
+    "request {number}",
+    millis.show(request.sent_at),
+    millis.show(request.ending.at),
+    request.ending.outcome.label,
+  ]
+}
+
+fn attempt_row(plan: Plan, attempt: Attempt, indent: Str) -> List<Text> {
+  [
+    indent + plan.callee_name(attempt.call),
+    millis.show(attempt.sent_at),
+    millis.show(attempt.ending.at),
+    attempt.ending.outcome.label,
+  ]
+}
