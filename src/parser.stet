@@ -1,6 +1,6 @@
 // Turns a file into a Plan. README.md describes the language.
 import graph
-import ./plan { Call, Effect, Fault, Plan, Scenario, Service, Step, Traffic }
+import ./plan { Call, Effect, Fault, Layer, Plan, Policy, Scenario, Service, Step, Traffic }
 import ./tokens { Tokens }
 
 type Parser { tokens: Tokens, plan: Plan = Plan {}, service_names: Map<Text, ServiceName> = Map() }
@@ -41,6 +41,11 @@ fn Parser.service(edit self) {
     fail @tokens.error(at, "service `{service.name}` is declared twice")
   }
 
+  if @tokens.eat("ignores") {
+    @tokens.keyword("deadlines")
+    service.heeds_deadline = false
+  }
+
   @tokens.symbol("\{")
   while not @tokens.eat_symbol("}") { service.steps.push(@step(id)) }
   @plan.services[id] = service
@@ -58,8 +63,23 @@ fn Parser.call(edit self, caller: Size) -> Size {
 }
 
 fn Parser.finish_call(edit self, caller: Size?, callee: Size) -> Size {
-  @plan.calls.push(Call { caller, callee })
+  layers: List<Layer> = if @tokens.eat_symbol("|") { @layers() } else { [] }
+  @plan.calls.push(Call { caller, callee, layers })
   @plan.calls.size - 1
+}
+
+fn Parser.layers(edit self) -> List<Layer> {
+  var layers = List<Layer>()
+  loop {
+    line = @tokens.line()
+    layers.push(Layer { policy: @policy(), line })
+    if not @tokens.eat_symbol("|") { return layers }
+  }
+}
+
+fn Parser.policy(edit self) -> Policy {
+  if @tokens.eat("timeout") { return :timeout(@tokens.nonzero_duration("a timeout")) }
+  fail @tokens.expected("a policy")
 }
 
 fn Parser.scenario(edit self) {

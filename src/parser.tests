@@ -57,3 +57,10 @@ test "services can't call each other in a circle" {
   expect problem(`service a { call b } service b { call a }`)
     == "1:9: calls go in a circle: a -> b -> a"
 }
+
+test "a call's policies are listed from the innermost out" {
+  plan = parse("service a \{} scenario s \{ request a | timeout 1s\n | timeout 2s }")
+  expect plan.calls[0].layers
+    == [Layer { policy: :timeout(1000), line: 1 }, Layer { policy: :timeout(2000), line: 2 }]
+  expect problem(`service a { call b | timeout 0s }`) == "1:30: a timeout has to be at least 1ms"
+}

@@ -10,12 +10,20 @@ pub data Plan {
   scenarios: List<Scenario> = [],
 }
 
-pub data Service { name: Text, steps: List<Step> = [] }
+pub data Service { name: Text, heeds_deadline: Bool = true, steps: List<Step> = [] }
 
 pub type Step = work(Millis) | call(Size)
 
-// One place in the file where a service, or a scenario's client, calls a service.
-pub data Call { caller: Size?, callee: Size }
+// One place in the file where a service, or a scenario's client, calls a service. Each layer
+// wraps the ones before it.
+pub data Call { caller: Size?, callee: Size, layers: List<Layer> = [] }
+
+pub data Layer { policy: Policy, line: Int }
+
+pub type Policy = timeout(Millis)
+
+// Names one layer of one call.
+pub data Site { call: Size, layer: Size }
 
 pub data Scenario { name: Text, traffic: List<Traffic> = [], faults: List<Fault> = [] }
 
@@ -25,6 +33,8 @@ pub data Traffic { call: Size, first_at: Millis = 0, count: Count = 1, interval:
 pub data Fault { service: Size, effect: Effect, from: Millis = 0, until: Millis? = none }
 
 pub type Effect = slow(Millis) | down
+
+pub fn Plan.layer(self, site: Site) -> Layer { @calls[site.call].layers[site.layer] }
 
 pub fn Plan.callee_name(self, call: Size) -> Str { @services[@calls[call].callee].name }
 

@@ -1,13 +1,18 @@
 // Runs a scenario on the virtual clock. Each span is a small state machine: `start` sets it going,
 // and `hear` tells it how a child ended. Either one returns an outcome if the span is then done.
 import ./agenda { Agenda, Rank }
+import ./budget { Boundary }
 import ./millis { Millis }
-import ./plan { Plan, Scenario }
+import ./plan { Plan, Scenario, Site }
 import ./spans { Outcome, Spans, Task }
 
 pub data Run { spans: Spans }
 
-type Event = start(span: Size) | work_done(span: Size) | arrival(traffic: Size, number: Int)
+type Event =
+  | start(span: Size)
+  | work_done(span: Size)
+  | cutoff(span: Size)
+  | arrival(traffic: Size, number: Int)
 
 // What a span has to remember while it runs.
 type Progress { next_step: Size = 0 }
@@ -32,11 +37,13 @@ pub fn run(plan: Plan, scenario: Scenario) -> Run {
   Run { spans: take simulation.spans }
 }
 
-// Orders the events at one instant. What's under way is dealt with before a new request arrives.
+// Orders the events at one instant. A span's timer waits for all that happens below it, so an
+// answer that comes at the last moment counts. New requests arrive after everything else.
 fn Simulation.rank(self, event: Event) -> Rank {
   match event {
     :start(_) => (0, 0)
     :work_done(_) => (1, 0)
+    :cutoff(id) => (2, -@spans.all[id].depth)
     :arrival(traffic, _) => (3, traffic)
   }
 }
@@ -45,10 +52,13 @@ fn Simulation.schedule(edit self, at: Millis, event: Event) { @agenda.add(at, @r
 
 fn Simulation.after(self, delay: Millis) -> Millis { millis.add(@agenda.now, delay) }
 
+fn Simulation.has_time(self, id: Size) -> Bool { @spans.all[id].budget.allows_start(@agenda.now) }
+
 fn Simulation.handle(edit self, event: Event) {
   match event {
     :start(id) => if @start(id) is some(outcome) { @finish(id, outcome) }
     :work_done(id) => @finish(id, :ok)
+    :cutoff(id) => @finish(id, :timed_out)
     :arrival(index, number) => {
       traffic = @scenario.traffic[index]
       @open(none, :request(traffic.call))
@@ -60,9 +70,30 @@ fn Simulation.handle(edit self, event: Event) {
 }
 
 fn Simulation.open(edit self, parent: Size?, task: Task) {
-  id = @spans.open(parent, task, @agenda.now)
+  id = @spans.open(parent, task, @boundary(task), @agenda.now)
   @progress.push(Progress {})
   @schedule(@agenda.now, :start(id))
+}
+
+fn Simulation.boundary(self, task: Task) -> Boundary {
+  match task {
+    :serve(service) => :service(@plan.services[service].heeds_deadline)
+    :policy(site) if @plan.layer(site).policy is :timeout(limit) => :timeout(@after(limit))
+    else => :nothing
+  }
+}
+
+fn Simulation.open_call(edit self, parent: Size, call: Size) {
+  @open(parent, wrapped_by(Site { call, layer: @plan.calls[call].layers.size }))
+}
+
+// Returns the next layer in, or the attempt itself if there's none.
+fn wrapped_by(site: Site) -> Task {
+  if site.layer == 0 {
+    :attempt(site.call)
+  } else {
+    :policy(Site { ..site, layer: site.layer - 1 })
+  }
 }
 
 // Ends a span, and then each span above it that this completes.
@@ -76,8 +107,9 @@ fn Simulation.finish(edit self, first: Size, first_outcome: Outcome) {
 
 fn Simulation.start(edit self, id: Size) -> Outcome? {
   match @spans.all[id].task {
-    :request(call) => @open(id, :attempt(call))
-    :attempt(call) => @open(id, :serve(@plan.calls[call].callee))
+    :request(call) => @open_call(id, call)
+    :policy(site) => @open(id, wrapped_by(site))
+    :attempt(call) => @send(id, call)
     :serve(service) => return @start_serving(id, service)
     :work(duration) => @schedule(@after(duration), :work_done(id))
   }
@@ -87,14 +119,24 @@ fn Simulation.start(edit self, id: Size) -> Outcome? {
 
 fn Simulation.hear(edit self, id: Size, outcome: Outcome) -> Outcome? {
   match @spans.all[id].task {
-    :request(_) | :attempt(_) => outcome
-    :serve(service) => if outcome is :ok { @take_step(id, service) } else { :failed }
+    :request(_) | :policy(_) | :attempt(_) => outcome
+    :serve(service) if outcome is :ok => @take_step(id, service)
+    :serve(_) => if @has_time(id) { :failed } else { :timed_out }
     :work(_) => panic("work has no children")
   }
 }
 
+// A timeout needs no timer of its own, because every attempt inside it stops waiting at the cutoff.
+fn Simulation.send(edit self, id: Size, call: Size) {
+  require @has_time(id)
+
+  if @spans.all[id].budget.cutoff is some(cutoff) { @schedule(cutoff, :cutoff(id)) }
+  @open(id, :serve(@plan.calls[call].callee))
+}
+
 // A service meets the faults that are in force as the call arrives. Their delays come first.
 fn Simulation.start_serving(edit self, id: Size, service: Size) -> Outcome? {
+  if not @has_time(id) { return :timed_out }
   delay = @scenario.delay(service, @agenda.now)
   if delay == 0 { return @take_step(id, service) }
   @open(id, :work(delay))
@@ -104,11 +146,12 @@ fn Simulation.start_serving(edit self, id: Size, service: Size) -> Outcome? {
 fn Simulation.take_step(edit self, id: Size, service: Size) -> Outcome? {
   if @scenario.is_down(service, @spans.all[id].started_at) { return :down }
   step = @plan.services[service].steps.get(@progress[id].next_step) else return :ok
+  if not @has_time(id) { return :timed_out }
 
   @progress[id].next_step += 1
   match step {
     :work(duration) => @open(id, :work(duration))
-    :call(call) => @open(id, :attempt(call))
+    :call(call) => @open_call(id, call)
   }
 
   none

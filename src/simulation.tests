@@ -46,3 +46,30 @@ test "a service that's both slow and down fails after the delay" {
 test "a clock that would overflow is a failure" {
   expect requests(shop, "request web at 9223372036854775800ms") fails millis.Overflow {}
 }
+
+test "a timeout ends the wait, but not the work that has begun" {
+  script = "request web | timeout 100ms  slow db by 1s"
+  expect requests(shop, script) == ["web 0-100 timed out"]
+  expect served(shop, script) == ["web 0-100 timed out", "db 5-1005 timed out"]
+}
+
+test "an answer at the very deadline counts" {
+  expect requests(shop, "request web | timeout 16ms") == ["web 0-16 ok"]
+  expect requests(shop, "request web | timeout 15ms") == ["web 0-15 timed out"]
+}
+
+test "a longer timeout can't stretch an inherited deadline, but a shorter one shortens it" {
+  services = `service web { call db | timeout 50ms } service db { work 1s }`
+  expect served(services, "request web | timeout 20ms")[0] == "web 0-20 timed out"
+  expect served(services, "request web | timeout 80ms")[0] == "web 0-50 failed"
+}
+
+test "a service that ignores its deadline carries on, and still passes it down" {
+  services = `service web ignores deadlines { work 50ms call db } service db { work 1s }`
+  expect served(services, "request web | timeout 20ms") == ["web 0-50 failed", "db 50-50 timed out"]
+}
+
+test "a service that ignores its deadline still keeps to its own timeouts" {
+  services = `service web ignores deadlines { call db | timeout 50ms } service db { work 1s }`
+  expect served(services, "request web | timeout 20ms") == ["web 0-50 failed", "db 0-1000 ok"]
+}

@@ -1,26 +1,44 @@
 // The record of all that happened in a scenario, as a tree of spans for each request. The
 // simulation can only change it through `open` and `end`, so the claims here cover every run.
+import ./budget { Boundary, Budget, is_no_later }
 import ./millis { Millis }
+import ./plan { Site }
 
 pub table Outcome | label: Str {
   ok              | "ok"
   down            | "down"
   failed          | "failed"
+  timed_out       | "timed out"
 }
 
-// What a span does. A request or a `serve` makes attempts, and an attempt, which is the caller's
-// wait, has one `serve` below it, which is what the callee does.
-pub type Task = request(call: Size) | attempt(call: Size) | serve(service: Size) | work(Millis)
+// What a span does. A call has a span for each of its policies, from the outermost in. Below those
+// are its attempts. An attempt is the caller's wait, and the `serve` below it is the callee's side.
+pub type Task =
+  | request(call: Size)
+  | policy(Site)
+  | attempt(call: Size)
+  | serve(service: Size)
+  | work(Millis)
 
 // `order` counts the endings before this one, so it tells apart those at the same instant.
 pub data Ending { at: Millis, outcome: Outcome, order: Int }
 
-pub data Span { parent: Size?, task: Task, started_at: Millis, ending: Ending? = none }
+pub data Span {
+  parent: Size?,
+  depth: Int,
+  task: Task,
+  budget: Budget,
+  started_at: Millis,
+  ending: Ending? = none,
+}
 
 // A span's id is its position in `all`.
 pub type Spans { pub readonly all: List<Span> = [], ended: Int = 0 }
+  // An inherited deadline is never later than its parent's.
   claim every id, span in @all {
-    if span.parent is some(parent) { parent < id }
+    if span.parent is some(parent) {
+      parent < id and is_no_later(span.budget.deadline, @all[parent].budget.deadline)
+    }
   }
 
   // Once a span has an outcome, nothing changes it.
@@ -32,10 +50,15 @@ pub type Spans { pub readonly all: List<Span> = [], ended: Int = 0 }
 
 pub fn Spans.new() -> Spans { Spans {} }
 
-pub fn Spans.open(edit self, parent: Size?, task: Task, now: Millis) -> Size {
+pub fn Spans.open(edit self, parent: Size?, task: Task, boundary: Boundary, now: Millis) -> Size {
   require if parent is some(id) { id < @all.size }
 
-  @all.push(Span { parent, task, started_at: now })
+  (depth, inherited) = match parent {
+    some(id) => (@all[id].depth + 1, @all[id].budget)
+    none => (0, Budget {})
+  }
+
+  @all.push(Span { parent, depth, task, budget: inherited.across(boundary), started_at: now })
   @all.size - 1
 }
 

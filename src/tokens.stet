@@ -13,19 +13,25 @@ table Unit | millis: Int {
   h        | 3_600_000
 }
 
-pub type Tokens { input: scan.Scanner }
+pub type Tokens { input: scan.Scanner, lines: scan.LineIndex }
 
 // A word, and its offset in the file.
 pub data Word { text: Text, at: Size }
 
 pub fn Tokens.new(text: Str) -> Tokens {
-  Tokens { input: scan.new(text, scan.Comments { line: "#" }) }
+  Tokens { input: scan.new(text, scan.Comments { line: "#" }), lines: scan.LineIndex(text) }
 }
 
 // Returns the offset of the next token.
 pub fn Tokens.offset(edit self) -> Size {
   _ = @input.skip_to_token()
   @input.offset()
+}
+
+// Returns the line of the next token.
+pub fn Tokens.line(edit self) -> Int {
+  at = @offset()
+  @lines.line_at(at)
 }
 
 pub fn Tokens.is_at_end(edit self) -> Bool { @input.skip_to_token() is none }
@@ -65,6 +71,13 @@ pub fn Tokens.duration(edit self) -> Millis {
 
   number = word.text[..unit_at].to_int() else fail @too_large(word)
   number.checked_mul(unit.millis) else fail @too_large(word)
+}
+
+pub fn Tokens.nonzero_duration(edit self, what: Str) -> Millis {
+  at = @offset()
+  duration = @duration()
+  if duration == 0 { fail @error(at, "{what} has to be at least 1ms") }
+  duration
 }
 
 pub fn Tokens.error(self, at: Size, message: Str) -> ParseError { @input.error_at(at, message) }
