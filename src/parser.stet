@@ -1,6 +1,7 @@
 // Turns a file into a Plan. README.md describes the language.
 import graph
-import ./plan { Call, Effect, Fault, Layer, Plan, Policy, Scenario, Service, Step, Traffic }
+import ./plan { Call, Effect, Fault, Layer, Plan, Scenario, Service, Step, Traffic }
+import ./policies { Policy, Retry }
 import ./tokens { Tokens }
 
 type Parser { tokens: Tokens, plan: Plan = Plan {}, service_names: Map<Text, ServiceName> = Map() }
@@ -79,7 +80,16 @@ fn Parser.layers(edit self) -> List<Layer> {
 
 fn Parser.policy(edit self) -> Policy {
   if @tokens.eat("timeout") { return :timeout(@tokens.nonzero_duration("a timeout")) }
+  if @tokens.eat("retry") { return :retry(@retry()) }
   fail @tokens.expected("a policy")
+}
+
+fn Parser.retry(edit self) -> Retry {
+  limit = @tokens.count()
+  if not @tokens.eat("backoff") { return Retry { limit } }
+
+  backoff = @tokens.duration()
+  Retry { limit, backoff, doubles: @tokens.eat("doubling") }
 }
 
 fn Parser.scenario(edit self) {

@@ -1,5 +1,6 @@
 // What a file describes: who calls whom, and the scenarios to put them through.
 import ./millis { Millis }
+import ./policies { Policy }
 
 pub type Count = Int where it >= 1
 
@@ -19,8 +20,6 @@ pub type Step = work(Millis) | call(Size)
 pub data Call { caller: Size?, callee: Size, layers: List<Layer> = [] }
 
 pub data Layer { policy: Policy, line: Int }
-
-pub type Policy = timeout(Millis)
 
 // Names one layer of one call.
 pub data Site { call: Size, layer: Size }

@@ -11,11 +11,15 @@ pub data Run { spans: Spans }
 type Event =
   | start(span: Size)
   | work_done(span: Size)
+  | retry_due(span: Size, site: Site)
   | cutoff(span: Size)
   | arrival(traffic: Size, number: Int)
 
 // What a span has to remember while it runs.
-type Progress { next_step: Size = 0 }
+type Progress {
+  next_step: Size = 0,
+  heard: Size = 0,  // how many of its children have ended
+}
 
 type Simulation {
   plan: read Plan,
@@ -42,7 +46,7 @@ pub fn run(plan: Plan, scenario: Scenario) -> Run {
 fn Simulation.rank(self, event: Event) -> Rank {
   match event {
     :start(_) => (0, 0)
-    :work_done(_) => (1, 0)
+    :work_done(_) | :retry_due(_, _) => (1, 0)
     :cutoff(id) => (2, -@spans.all[id].depth)
     :arrival(traffic, _) => (3, traffic)
   }
@@ -58,6 +62,7 @@ fn Simulation.handle(edit self, event: Event) {
   match event {
     :start(id) => if @start(id) is some(outcome) { @finish(id, outcome) }
     :work_done(id) => @finish(id, :ok)
+    :retry_due(id, site) => @open(id, wrapped_by(site))
     :cutoff(id) => @finish(id, :timed_out)
     :arrival(index, number) => {
       traffic = @scenario.traffic[index]
@@ -118,11 +123,26 @@ fn Simulation.start(edit self, id: Size) -> Outcome? {
 }
 
 fn Simulation.hear(edit self, id: Size, outcome: Outcome) -> Outcome? {
+  @progress[id].heard += 1
   match @spans.all[id].task {
-    :request(_) | :policy(_) | :attempt(_) => outcome
+    :request(_) | :attempt(_) => outcome
+    :policy(site) => @hear_in_policy(id, site, outcome)
     :serve(service) if outcome is :ok => @take_step(id, service)
     :serve(_) => if @has_time(id) { :failed } else { :timed_out }
     :work(_) => panic("work has no children")
+  }
+}
+
+fn Simulation.hear_in_policy(edit self, id: Size, site: Site, outcome: Outcome) -> Outcome? {
+  match @plan.layer(site).policy {
+    :timeout(_) => outcome
+    :retry(_) if outcome is :ok => outcome
+    :retry(retry) => {
+      failures = @progress[id].heard
+      at = retry.next_at(failures, @agenda.now, @spans.all[id].budget) else return outcome
+      @schedule(at, :retry_due(id, site))
+      none
+    }
   }
 }
 
