@@ -1,7 +1,7 @@
 // Turns a file into a Plan. README.md describes the language.
 import graph
 import ./plan { Call, Effect, Fault, Layer, Plan, Scenario, Service, Step, Traffic }
-import ./policies { Policy, Retry }
+import ./policies { Backup, Policy, Retry }
 import ./tokens { Tokens }
 
 type Parser { tokens: Tokens, plan: Plan = Plan {}, service_names: Map<Text, ServiceName> = Map() }
@@ -81,6 +81,7 @@ fn Parser.layers(edit self) -> List<Layer> {
 fn Parser.policy(edit self) -> Policy {
   if @tokens.eat("timeout") { return :timeout(@tokens.nonzero_duration("a timeout")) }
   if @tokens.eat("retry") { return :retry(@retry()) }
+  if @tokens.eat("backup") { return :backup(@backup()) }
   fail @tokens.expected("a policy")
 }
 
@@ -90,6 +91,12 @@ fn Parser.retry(edit self) -> Retry {
 
   backoff = @tokens.duration()
   Retry { limit, backoff, doubles: @tokens.eat("doubling") }
+}
+
+fn Parser.backup(edit self) -> Backup {
+  limit = @tokens.count()
+  @tokens.keyword("after")
+  Backup { limit, delay: @tokens.duration() }
 }
 
 fn Parser.scenario(edit self) {

@@ -3,10 +3,11 @@ import ./budget { Budget }
 import ./millis { Millis }
 import ./plan { Count }
 
-pub type Policy = timeout(Millis) | retry(Retry)
+pub type Policy = timeout(Millis) | retry(Retry) | backup(Backup)
 
-// `limit` doesn't count the first attempt.
+// In both, `limit` doesn't count the first attempt.
 pub data Retry { limit: Count, backoff: Millis = 0, doubles: Bool = false }
+pub data Backup { limit: Count, delay: Millis }
 
 // Returns when to try again, now that `failures` tries have failed, or none to give up.
 pub fn Retry.next_at(self, failures: Count, now: Millis, budget: Budget) -> Millis? {
@@ -22,6 +23,15 @@ pub fn Retry.next_at(self, failures: Count, now: Millis, budget: Budget) -> Mill
   }
 
   start_after(pause, now, budget)
+}
+
+// Returns when the next backup is due, now that `sent` copies have gone out, or none if none is.
+pub fn Backup.next_at(self, sent: Count, now: Millis, budget: Budget) -> Millis? {
+  claim if succeeds and result is some(at) {
+    sent <= @limit and at == now + @delay and not (budget.cutoff is some(end) and at >= end)
+  }
+
+  if sent > @limit { none } else { start_after(@delay, now, budget) }
 }
 
 fn start_after(pause: Millis, now: Millis, budget: Budget) -> Millis? {

@@ -12,13 +12,15 @@ type Event =
   | start(span: Size)
   | work_done(span: Size)
   | retry_due(span: Size, site: Site)
+  | backup_due(span: Size, site: Site)
   | cutoff(span: Size)
   | arrival(traffic: Size, number: Int)
 
 // What a span has to remember while it runs.
 type Progress {
   next_step: Size = 0,
-  heard: Size = 0,  // how many of its children have ended
+  children: Size = 0,
+  heard: Size = 0,  // how many of the children have ended
 }
 
 type Simulation {
@@ -47,7 +49,7 @@ fn Simulation.rank(self, event: Event) -> Rank {
   match event {
     :start(_) => (0, 0)
     :work_done(_) | :retry_due(_, _) => (1, 0)
-    :cutoff(id) => (2, -@spans.all[id].depth)
+    :cutoff(id) | :backup_due(id, _) => (2, -@spans.all[id].depth)
     :arrival(traffic, _) => (3, traffic)
   }
 }
@@ -58,11 +60,16 @@ fn Simulation.after(self, delay: Millis) -> Millis { millis.add(@agenda.now, del
 
 fn Simulation.has_time(self, id: Size) -> Bool { @spans.all[id].budget.allows_start(@agenda.now) }
 
+fn Simulation.has_heard_all(self, id: Size) -> Bool {
+  @progress[id].heard == @progress[id].children
+}
+
 fn Simulation.handle(edit self, event: Event) {
   match event {
     :start(id) => if @start(id) is some(outcome) { @finish(id, outcome) }
     :work_done(id) => @finish(id, :ok)
-    :retry_due(id, site) => @open(id, wrapped_by(site))
+    :retry_due(id, site) => @launch(id, site)
+    :backup_due(id, site) => if @spans.is_open(id) { @launch(id, site) }
     :cutoff(id) => @finish(id, :timed_out)
     :arrival(index, number) => {
       traffic = @scenario.traffic[index]
@@ -77,6 +84,7 @@ fn Simulation.handle(edit self, event: Event) {
 fn Simulation.open(edit self, parent: Size?, task: Task) {
   id = @spans.open(parent, task, @boundary(task), @agenda.now)
   @progress.push(Progress {})
+  if parent is some(above) { @progress[above].children += 1 }
   @schedule(@agenda.now, :start(id))
 }
 
@@ -113,7 +121,7 @@ fn Simulation.finish(edit self, first: Size, first_outcome: Outcome) {
 fn Simulation.start(edit self, id: Size) -> Outcome? {
   match @spans.all[id].task {
     :request(call) => @open_call(id, call)
-    :policy(site) => @open(id, wrapped_by(site))
+    :policy(site) => @launch(id, site)
     :attempt(call) => @send(id, call)
     :serve(service) => return @start_serving(id, service)
     :work(duration) => @schedule(@after(duration), :work_done(id))
@@ -133,10 +141,20 @@ fn Simulation.hear(edit self, id: Size, outcome: Outcome) -> Outcome? {
   }
 }
 
+// Starts what a policy wraps. If that policy is a backup, this also sets the timer for the next
+// copy.
+fn Simulation.launch(edit self, id: Size, site: Site) {
+  @open(id, wrapped_by(site))
+  :backup(backup) = @plan.layer(site).policy else return
+  at = backup.next_at(@progress[id].children, @agenda.now, @spans.all[id].budget) else return
+  @schedule(at, :backup_due(id, site))
+}
+
 fn Simulation.hear_in_policy(edit self, id: Size, site: Site, outcome: Outcome) -> Outcome? {
   match @plan.layer(site).policy {
     :timeout(_) => outcome
-    :retry(_) if outcome is :ok => outcome
+    :retry(_) | :backup(_) if outcome is :ok => outcome
+    :backup(_) => if @has_heard_all(id) { outcome } else { none }
     :retry(retry) => {
       failures = @progress[id].heard
       at = retry.next_at(failures, @agenda.now, @spans.all[id].budget) else return outcome

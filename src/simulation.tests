@@ -96,3 +96,27 @@ test "nested retries multiply" {
   services = `service a { call b | retry 3 } service b { call c | retry 4 } service c {}`
   expect served(services, "request a | retry 2  down c").count(run => run == "c 0-0 down") == 60
 }
+
+test "a backup overtakes a slow attempt, which runs on unheard" {
+  script = "request db | backup 1 after 20ms  slow db by 1s until 1ms"
+  expect requests(shop, script) == ["db 0-30 ok"]
+  expect served(shop, script) == ["db 0-1010 ok", "db 20-30 ok"]
+}
+
+test "the caller goes on just once when both attempts answer, even at the same instant" {
+  services = `service a { call b | backup 1 after 5ms call c } service b { work 9ms } service c {}`
+  expect served(services, "request a") == ["a 0-9 ok", "b 0-9 ok", "b 5-14 ok", "c 9-9 ok"]
+  expect served(services, "request a  slow b by 5ms until 1ms")
+    == ["a 0-14 ok", "b 0-14 ok", "b 5-14 ok", "c 14-14 ok"]
+}
+
+test "no backup is sent after an answer, after a failure, or at the deadline" {
+  expect served(shop, "request db | backup 2 after 10ms") == ["db 0-10 ok"]
+  expect served(shop, "request db | backup 2 after 10ms  down db") == ["db 0-0 down"]
+  expect served(shop, "request db | backup 9 after 2ms | timeout 4ms")
+    == ["db 0-10 ok", "db 2-12 ok"]
+}
+
+test "a backup that fails doesn't spoil an attempt that's still running" {
+  expect requests(shop, "request db | backup 1 after 2ms  down db from 1ms") == ["db 0-10 ok"]
+}
