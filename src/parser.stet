@@ -55,7 +55,20 @@ fn Parser.service(edit self) {
 fn Parser.step(edit self, service: Size) -> Step {
   if @tokens.eat("work") { return :work(@tokens.duration()) }
   if @tokens.eat("call") { return :call(@call(service)) }
-  fail @tokens.expected("`work`, `call` or `}`")
+  if @tokens.eat("parallel") { return :parallel(@parallel_calls(service)) }
+  fail @tokens.expected("`work`, `call`, `parallel` or `}`")
+}
+
+fn Parser.parallel_calls(edit self, service: Size) -> List<Size> {
+  @tokens.symbol("\{")
+  @tokens.keyword("call")
+  var calls: List<Size> = [@call(service)]
+  while not @tokens.eat_symbol("}") {
+    if not @tokens.eat("call") { fail @tokens.expected("`call` or `}`") }
+    calls.push(@call(service))
+  }
+
+  calls
 }
 
 fn Parser.call(edit self, caller: Size) -> Size {

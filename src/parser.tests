@@ -64,3 +64,9 @@ test "a call's policies are listed from the innermost out" {
     == [Layer { policy: :timeout(1000), line: 1 }, Layer { policy: :timeout(2000), line: 2 }]
   expect problem(`service a { call b | timeout 0s }`) == "1:30: a timeout has to be at least 1ms"
 }
+
+test "a parallel step holds calls, and at least one" {
+  expect problem(`service a { parallel {} }`) == "1:23: expected `call`, but found `}`"
+  expect problem(`service a { parallel { call b work 1s } }`)
+    == "1:31: expected `call` or `}`, but found `work`"
+}

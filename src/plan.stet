@@ -13,7 +13,7 @@ pub data Plan {
 
 pub data Service { name: Text, heeds_deadline: Bool = true, steps: List<Step> = [] }
 
-pub type Step = work(Millis) | call(Size)
+pub type Step = work(Millis) | call(Size) | parallel(List<Size>)
 
 // One place in the file where a service, or a scenario's client, calls a service. Each layer
 // wraps the ones before it.

@@ -125,6 +125,7 @@ fn Simulation.start(edit self, id: Size) -> Outcome? {
     :attempt(call) => @send(id, call)
     :serve(service) => return @start_serving(id, service)
     :work(duration) => @schedule(@after(duration), :work_done(id))
+    :parallel(calls) => for call in copy calls { @open_call(id, call) }
   }
 
   none
@@ -137,6 +138,7 @@ fn Simulation.hear(edit self, id: Size, outcome: Outcome) -> Outcome? {
     :policy(site) => @hear_in_policy(id, site, outcome)
     :serve(service) if outcome is :ok => @take_step(id, service)
     :serve(_) => if @has_time(id) { :failed } else { :timed_out }
+    :parallel(_) => if outcome is not :ok or @has_heard_all(id) { outcome } else { none }
     :work(_) => panic("work has no children")
   }
 }
@@ -190,6 +192,7 @@ fn Simulation.take_step(edit self, id: Size, service: Size) -> Outcome? {
   match step {
     :work(duration) => @open(id, :work(duration))
     :call(call) => @open_call(id, call)
+    :parallel(calls) => @open(id, :parallel(calls))
   }
 
   none

@@ -120,3 +120,10 @@ test "no backup is sent after an answer, after a failure, or at the deadline" {
 test "a backup that fails doesn't spoil an attempt that's still running" {
   expect requests(shop, "request db | backup 1 after 2ms  down db from 1ms") == ["db 0-10 ok"]
 }
+
+test "parallel calls succeed with the last of them, and fail with the first" {
+  services =
+    `service a { parallel { call b call c } } service b { work 9ms } service c { work 4ms }`
+  expect served(services, "request a") == ["a 0-9 ok", "b 0-9 ok", "c 0-4 ok"]
+  expect served(services, "request a  down c") == ["a 0-0 failed", "b 0-9 ok", "c 0-0 down"]
+}

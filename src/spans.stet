@@ -19,6 +19,7 @@ pub type Task =
   | attempt(call: Size)
   | serve(service: Size)
   | work(Millis)
+  | parallel(calls: List<Size>)
 
 // `order` counts the endings before this one, so it tells apart those at the same instant.
 pub data Ending { at: Millis, outcome: Outcome, order: Int }
@@ -50,7 +51,13 @@ pub type Spans { pub readonly all: List<Span> = [], ended: Int = 0 }
 
 pub fn Spans.new() -> Spans { Spans {} }
 
-pub fn Spans.open(edit self, parent: Size?, task: Task, boundary: Boundary, now: Millis) -> Size {
+pub fn Spans.open(
+  edit self,
+  parent: Size?,
+  take task: Task,
+  boundary: Boundary,
+  now: Millis,
+) -> Size {
   require if parent is some(id) { id < @all.size }
 
   (depth, inherited) = match parent {
