@@ -1,10 +1,16 @@
 // Turns a file into a Plan. README.md describes the language.
 import graph
-import ./plan { Call, Effect, Fault, Layer, Plan, Scenario, Service, Step, Traffic }
+import ./breaker { Limits }
+import ./plan { Call, Effect, Fault, Layer, NamedBreaker, Plan, Scenario, Service, Step, Traffic }
 import ./policies { Backup, Policy, Retry }
 import ./tokens { Tokens }
 
-type Parser { tokens: Tokens, plan: Plan = Plan {}, service_names: Map<Text, ServiceName> = Map() }
+type Parser {
+  tokens: Tokens,
+  plan: Plan = Plan {},
+  service_names: Map<Text, ServiceName> = Map(),
+  breaker_ids: Map<Text, Size> = Map(),
+}
 
 // A service may be called above its declaration, so it gets its id when it's first mentioned.
 type ServiceName { id: Size, first_at: Size, declared_at: Size? = none }
@@ -20,8 +26,9 @@ pub fn parse(text: Str) -> Plan {
 
 fn Parser.declaration(edit self) {
   if @tokens.eat("service") { return @service() }
+  if @tokens.eat("breaker") { return @breaker() }
   if @tokens.eat("scenario") { return @scenario() }
-  fail @tokens.expected("`service` or `scenario`")
+  fail @tokens.expected("`service`, `breaker` or `scenario`")
 }
 
 fn Parser.service_id(edit self) -> Size {
@@ -95,6 +102,7 @@ fn Parser.policy(edit self) -> Policy {
   if @tokens.eat("timeout") { return :timeout(@tokens.nonzero_duration("a timeout")) }
   if @tokens.eat("retry") { return :retry(@retry()) }
   if @tokens.eat("backup") { return :backup(@backup()) }
+  if @tokens.eat("breaker") { return :breaker(@breaker_id()) }
   fail @tokens.expected("a policy")
 }
 
@@ -110,6 +118,32 @@ fn Parser.backup(edit self) -> Backup {
   limit = @tokens.count()
   @tokens.keyword("after")
   Backup { limit, delay: @tokens.duration() }
+}
+
+fn Parser.breaker_id(edit self) -> Size {
+  name = @tokens.name("a breaker's name")
+  @breaker_ids.get(name.text)
+    else fail @tokens.error(name.at, "there's no breaker named `{name.text}` above this point")
+}
+
+fn Parser.breaker(edit self) {
+  name = @tokens.name("a breaker's name")
+  if @breaker_ids.has(name.text) {
+    fail @tokens.error(name.at, "breaker `{name.text}` is declared twice")
+  }
+
+  @tokens.symbol("\{")
+  @tokens.keyword("failures")
+  failures = @tokens.count()
+  @tokens.keyword("cooldown")
+  cooldown = @tokens.nonzero_duration("a cooldown")
+  @tokens.keyword("trials")
+  trials = @tokens.count()
+  @tokens.symbol("}")
+
+  @breaker_ids[name.text] = @plan.breakers.size
+  limits = Limits { failures, cooldown, trials }
+  @plan.breakers.push(NamedBreaker { name: name.text, limits })
 }
 
 fn Parser.scenario(edit self) {

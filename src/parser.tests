@@ -70,3 +70,12 @@ test "a parallel step holds calls, and at least one" {
   expect problem(`service a { parallel { call b work 1s } }`)
     == "1:31: expected `call` or `}`, but found `work`"
 }
+
+test "a breaker is declared once, above its use" {
+  fuse = `breaker fuse { failures 3 cooldown 1s trials 2 } `
+  expect parse(fuse + `service a {} scenario s { request a | breaker fuse }`).breakers[0].limits
+    == Limits { failures: 3, cooldown: 1000, trials: 2 }
+  expect problem(fuse + fuse) == "1:58: breaker `fuse` is declared twice"
+  expect problem(`service a { call b | breaker fuse }` + fuse)
+    == "1:30: there's no breaker named `fuse` above this point"
+}

@@ -1,13 +1,15 @@
 // What a file describes: who calls whom, and the scenarios to put them through.
+import ./breaker { Limits }
 import ./millis { Millis }
 import ./policies { Policy }
 
 pub type Count = Int where it >= 1
 
-// Services and calls refer to each other by their positions in these lists.
+// Services, calls and breakers are referred to by their positions in these lists.
 pub data Plan {
   services: List<Service> = [],
   calls: List<Call> = [],
+  breakers: List<NamedBreaker> = [],
   scenarios: List<Scenario> = [],
 }
 
@@ -23,6 +25,9 @@ pub data Layer { policy: Policy, line: Int }
 
 // Names one layer of one call.
 pub data Site { call: Size, layer: Size }
+
+// Every call that names a breaker shares its state.
+pub data NamedBreaker { name: Text, limits: Limits }
 
 pub data Scenario { name: Text, traffic: List<Traffic> = [], faults: List<Fault> = [] }
 

@@ -3,7 +3,7 @@ import ./budget { Budget }
 import ./millis { Millis }
 import ./plan { Count }
 
-pub type Policy = timeout(Millis) | retry(Retry) | backup(Backup)
+pub type Policy = timeout(Millis) | retry(Retry) | backup(Backup) | breaker(Size)
 
 // In both, `limit` doesn't count the first attempt.
 pub data Retry { limit: Count, backoff: Millis = 0, doubles: Bool = false }

@@ -1,12 +1,20 @@
 // Runs a scenario on the virtual clock. Each span is a small state machine: `start` sets it going,
 // and `hear` tells it how a child ended. Either one returns an outcome if the span is then done.
 import ./agenda { Agenda, Rank }
+import ./breaker { Breaker, Change, Pass }
 import ./budget { Boundary }
 import ./millis { Millis }
 import ./plan { Plan, Scenario, Site }
 import ./spans { Outcome, Spans, Task }
 
-pub data Run { spans: Spans }
+pub data Run {
+  spans: Spans,
+  verdicts: Map<Size, Verdict>,  // for each breaker's span that found it open
+  changes: List<BreakerChange>,
+}
+
+pub type Verdict = trial | blocked
+pub data BreakerChange { breaker: Size, change: Change, at: Millis }
 
 type Event =
   | start(span: Size)
@@ -21,6 +29,7 @@ type Progress {
   next_step: Size = 0,
   children: Size = 0,
   heard: Size = 0,  // how many of the children have ended
+  pass: Pass? = none,
 }
 
 type Simulation {
@@ -29,10 +38,14 @@ type Simulation {
   agenda: Agenda<Event>,
   spans: Spans,
   progress: List<Progress> = [],  // by the span's id
+  breakers: List<Breaker>,
+  verdicts: Map<Size, Verdict> = Map(),
+  changes: List<BreakerChange> = [],
 }
 
 pub fn run(plan: Plan, scenario: Scenario) -> Run {
-  var simulation = Simulation { plan, scenario, agenda: Agenda.new(), spans: Spans() }
+  breakers = plan.breakers.map(named => Breaker(named.limits))
+  var simulation = Simulation { plan, scenario, agenda: Agenda.new(), spans: Spans(), breakers }
   for index, traffic in scenario.traffic {
     simulation.schedule(traffic.first_at, :arrival(index, 1))
   }
@@ -40,7 +53,11 @@ pub fn run(plan: Plan, scenario: Scenario) -> Run {
   while simulation.agenda.advance() is some(event) { simulation.handle(event) }
   if simulation.spans.all.any(span => span.ending is none) { panic("a call has no outcome") }
 
-  Run { spans: take simulation.spans }
+  Run {
+    spans: take simulation.spans,
+    verdicts: take simulation.verdicts,
+    changes: take simulation.changes,
+  }
 }
 
 // Orders the events at one instant. A span's timer waits for all that happens below it, so an
@@ -121,7 +138,7 @@ fn Simulation.finish(edit self, first: Size, first_outcome: Outcome) {
 fn Simulation.start(edit self, id: Size) -> Outcome? {
   match @spans.all[id].task {
     :request(call) => @open_call(id, call)
-    :policy(site) => @launch(id, site)
+    :policy(site) => if @admit(id, site) { @launch(id, site) } else { return :blocked }
     :attempt(call) => @send(id, call)
     :serve(service) => return @start_serving(id, service)
     :work(duration) => @schedule(@after(duration), :work_done(id))
@@ -155,6 +172,10 @@ fn Simulation.launch(edit self, id: Size, site: Site) {
 fn Simulation.hear_in_policy(edit self, id: Size, site: Site, outcome: Outcome) -> Outcome? {
   match @plan.layer(site).policy {
     :timeout(_) => outcome
+    :breaker(breaker) => {
+      @tell_breaker(id, breaker, outcome)
+      outcome
+    }
     :retry(_) | :backup(_) if outcome is :ok => outcome
     :backup(_) => if @has_heard_all(id) { outcome } else { none }
     :retry(retry) => {
@@ -164,6 +185,25 @@ fn Simulation.hear_in_policy(edit self, id: Size, site: Site, outcome: Outcome) 
       none
     }
   }
+}
+
+// Returns false if the policy is a breaker that blocks the call.
+fn Simulation.admit(edit self, id: Size, site: Site) -> Bool {
+  :breaker(breaker) = @plan.layer(site).policy else return true
+  pass = @breakers[breaker].admit(@agenda.now) else {
+    @verdicts[id] = :blocked
+    return false
+  }
+
+  if pass.is_trial { @verdicts[id] = :trial }
+  @progress[id].pass = take pass
+  true
+}
+
+fn Simulation.tell_breaker(edit self, id: Size, breaker: Size, outcome: Outcome) {
+  pass = @progress[id].pass.take() else panic("a call got past a breaker without a pass")
+  change = @breakers[breaker].record(take pass, outcome is :ok, @agenda.now) else return
+  @changes.push(BreakerChange { breaker, change, at: @agenda.now })
 }
 
 // A timeout needs no timer of its own, because every attempt inside it stops waiting at the cutoff.

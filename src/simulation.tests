@@ -127,3 +127,26 @@ test "parallel calls succeed with the last of them, and fail with the first" {
   expect served(services, "request a") == ["a 0-9 ok", "b 0-9 ok", "c 0-4 ok"]
   expect served(services, "request a  down c") == ["a 0-0 failed", "b 0-9 ok", "c 0-0 down"]
 }
+
+const fuse = `breaker fuse { failures 2 cooldown 100ms trials 1 } `
+
+test "a breaker blocks requests through an outage, tries one, and recovers" {
+  script = "request db times 8 every 50ms | breaker fuse  down db until 200ms"
+  expect requests(fuse + shop, script) == [
+    "db 0-0 down", "db 50-50 down", "db 100-100 blocked", "db 150-150 down", "db 200-200 blocked",
+    "db 250-260 ok", "db 300-310 ok", "db 350-360 ok",
+  ]
+}
+
+test "of many requests at once, only one is the trial" {
+  script = """
+    request db times 2 every 0ms | timeout 1ms | breaker fuse
+    request db at 101ms times 50 every 0ms | breaker fuse
+    """
+  expect served(fuse + shop, script) == ["db 0-10 ok", "db 0-10 ok", "db 101-111 ok"]
+}
+
+test "a breaker inside a retry sees each attempt, and one outside sees one outcome" {
+  expect served(fuse + shop, "request db | breaker fuse | retry 9  down db").size == 2
+  expect served(fuse + shop, "request db | retry 9 | breaker fuse  down db").size == 10
+}

@@ -9,6 +9,7 @@ pub table Outcome | label: Str {
   down            | "down"
   failed          | "failed"
   timed_out       | "timed out"
+  blocked         | "blocked"
 }
 
 // What a span does. A call has a span for each of its policies, from the outermost in. Below those
