@@ -5,11 +5,14 @@ import ./plan { Call, Effect, Fault, Layer, NamedBreaker, Plan, Scenario, Servic
 import ./policies { Backup, Policy, Retry }
 import ./tokens { Tokens }
 
+const built_in_policies: List<Text> = ["timeout", "retry", "backup", "breaker"]
+
 type Parser {
   tokens: Tokens,
   plan: Plan = Plan {},
   service_names: Map<Text, ServiceName> = Map(),
   breaker_ids: Map<Text, Size> = Map(),
+  named_policies: Map<Text, List<Layer>> = Map(),
 }
 
 // A service may be called above its declaration, so it gets its id when it's first mentioned.
@@ -27,8 +30,9 @@ pub fn parse(text: Str) -> Plan {
 fn Parser.declaration(edit self) {
   if @tokens.eat("service") { return @service() }
   if @tokens.eat("breaker") { return @breaker() }
+  if @tokens.eat("policy") { return @named_policy() }
   if @tokens.eat("scenario") { return @scenario() }
-  fail @tokens.expected("`service`, `breaker` or `scenario`")
+  fail @tokens.expected("`service`, `breaker`, `policy` or `scenario`")
 }
 
 fn Parser.service_id(edit self) -> Size {
@@ -93,17 +97,37 @@ fn Parser.layers(edit self) -> List<Layer> {
   var layers = List<Layer>()
   loop {
     line = @tokens.line()
-    layers.push(Layer { policy: @policy(), line })
+    if @built_in_policy() is some(policy) {
+      layers.push(Layer { policy, line })
+    } else {
+      name = @tokens.name("a policy")
+      layers.extend(
+        @named_policies.get(name.text)
+          else fail @tokens.error(name.at, "there's no policy named `{name.text}` above this point")
+      )
+    }
+
     if not @tokens.eat_symbol("|") { return layers }
   }
 }
 
-fn Parser.policy(edit self) -> Policy {
+fn Parser.named_policy(edit self) {
+  name = @tokens.name("a policy's name")
+  if @named_policies.has(name.text) or built_in_policies.has(name.text) {
+    fail @tokens.error(name.at, "there's already a policy named `{name.text}`")
+  }
+
+  @tokens.symbol("=")
+  layers = @layers()
+  @named_policies[name.text] = layers
+}
+
+fn Parser.built_in_policy(edit self) -> Policy? {
   if @tokens.eat("timeout") { return :timeout(@tokens.nonzero_duration("a timeout")) }
   if @tokens.eat("retry") { return :retry(@retry()) }
   if @tokens.eat("backup") { return :backup(@backup()) }
   if @tokens.eat("breaker") { return :breaker(@breaker_id()) }
-  fail @tokens.expected("a policy")
+  none
 }
 
 fn Parser.retry(edit self) -> Retry {

@@ -79,3 +79,18 @@ test "a breaker is declared once, above its use" {
   expect problem(`service a { call b | breaker fuse }` + fuse)
     == "1:30: there's no breaker named `fuse` above this point"
 }
+
+test "a named policy stands for its layers, which keep their own lines" {
+  plan = parse("""
+    policy quick = timeout 1s
+    policy stubborn = quick | retry 2
+    service a \{} scenario s \{ request a | stubborn | backup 1 after 5ms }
+    """)
+  expect plan.calls[0].layers == [
+    Layer { policy: :timeout(1000), line: 1 },
+    Layer { policy: :retry(Retry { limit: 2 }), line: 2 },
+    Layer { policy: :backup(Backup { limit: 1, delay: 5 }), line: 3 },
+  ]
+  expect problem("policy p = p") == "1:12: there's no policy named `p` above this point"
+  expect problem("policy retry = timeout 1s") == "1:8: there's already a policy named `retry`"
+}
