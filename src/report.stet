@@ -6,6 +6,6 @@ import ./tree
 
 pub fn evaluate(plan: Plan, scenario: Scenario) -> Text {
   run = simulation.run(plan, scenario)
-  audit = Audit(run.spans.all)
+  audit = Audit(run)
   "== {scenario.name} ==\n\n{tree.draw(plan, audit)}"
 }

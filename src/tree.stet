@@ -1,6 +1,6 @@
 // Draws the call tree, with a row for each request and each attempt.
 import unicode
-import ./audit { Attempt, Audit, Request }
+import ./audit { Attempt, Audit, Mark, Request }
 import ./millis
 import ./plan { Plan }
 
@@ -8,7 +8,7 @@ import ./plan { Plan }
 type Branch { attempt: Size, indent: Text, is_last: Bool }
 
 pub fn draw(plan: Plan, audit: Audit) -> Text {
-  var rows: List<List<Text>> = [["CALL", "SENT", "ENDED", "OUTCOME"]]
+  var rows: List<List<Text>> = [["CALL", "SENT", "ENDED", "DEADLINE", "OUTCOME", "NOTES"]]
   for index, request in audit.requests {
     rows.push(request_row(index + 1, request))
     var pending = branches(request.children, "")
@@ -20,7 +20,7 @@ pub fn draw(plan: Plan, audit: Audit) -> Text {
     }
   }
 
-  unicode.format_table(rows, [:left, :right, :right])
+  unicode.format_table(rows, [:left, :right, :right, :right])
 }
 
 // Lists them backward, ready to be popped.
@@ -34,6 +34,7 @@ fn request_row(number: Int, request: Request) -> List<Text> {
     "request {number}",
     millis.show(request.sent_at),
     millis.show(request.ending.at),
+    "",
     request.ending.outcome.label,
   ]
 }
@@ -43,6 +44,19 @@ fn attempt_row(plan: Plan, attempt: Attempt, indent: Str) -> List<Text> {
     indent + plan.callee_name(attempt.call),
     millis.show(attempt.sent_at),
     millis.show(attempt.ending.at),
+    attempt.deadline.map(at => millis.show(at)) else "-",
     attempt.ending.outcome.label,
+    attempt.marks.map(mark => explain(plan, mark)).join("; "),
   ]
+}
+
+fn explain(plan: Plan, mark: Mark) -> Text {
+  layer = plan.layer(mark.site)
+  match (mark.role, layer.policy) {
+    (:extra(number), :retry(retry)) => "retry {number}/{retry.limit} (line {layer.line})"
+    (:extra(number), :backup(backup)) => "backup {number}/{backup.limit} (line {layer.line})"
+    (:trial, :breaker(id)) => "trial for breaker {plan.breakers[id].name}"
+    (:blocked, :breaker(id)) => "breaker {plan.breakers[id].name} is open"
+    else => panic("a policy did what it can't do")
+  }
 }

@@ -3,19 +3,36 @@ import ./simulation
 
 fn drawn(services: Str, script: Str) -> Text {
   plan = parser.parse("{services} scenario test \{ {script} }")
-  draw(plan, Audit(simulation.run(plan, plan.scenarios[0]).spans.all)).trim_end()
+  draw(plan, Audit(simulation.run(plan, plan.scenarios[0]))).trim_end()
 }
 
 test "each call is drawn under its caller" {
   services = `service web { call cart call db } service cart { call db } service db { work 10ms }`
   expect drawn(services, "request web  request db at 1s  down db from 1s") == """
-    CALL            SENT    ENDED  OUTCOME
-    request 1        0ms     20ms  ok
-    └─ web           0ms     20ms  ok
-       ├─ cart       0ms     10ms  ok
-       │  └─ db      0ms     10ms  ok
-       └─ db        10ms     20ms  ok
-    request 2    1,000ms  1,000ms  down
-    └─ db        1,000ms  1,000ms  down
+    CALL            SENT    ENDED  DEADLINE  OUTCOME  NOTES
+    request 1        0ms     20ms            ok
+    └─ web           0ms     20ms         -  ok
+       ├─ cart       0ms     10ms         -  ok
+       │  └─ db      0ms     10ms         -  ok
+       └─ db        10ms     20ms         -  ok
+    request 2    1,000ms  1,000ms            down
+    └─ db        1,000ms  1,000ms         -  down
+    """
+}
+
+test "an attempt names each of its call's policies that had a hand in it" {
+  services = """
+    breaker fuse \{ failures 1 cooldown 15ms trials 1 }
+    service web \{ call db | backup 1 after 4ms | breaker fuse | retry 2 backoff 10ms }
+    service db \{ work 10ms }
+    """
+  expect drawn(services, "request web | timeout 90ms  down db until 1ms  down db from 24ms") == """
+    CALL       SENT  ENDED  DEADLINE  OUTCOME  NOTES
+    request 1   0ms   30ms            ok
+    └─ web      0ms   30ms      90ms  ok
+       ├─ db    0ms    0ms      90ms  down
+       ├─ db   10ms   10ms      90ms  blocked  retry 1/2 (line 2); breaker fuse is open
+       ├─ db   20ms   30ms      90ms  ok       retry 2/2 (line 2); trial for breaker fuse
+       └─ db   24ms   24ms      90ms  down     retry 2/2 (line 2); trial for breaker fuse; backup 1/1 (line 2)
     """
 }
