@@ -40,6 +40,11 @@ pub type Effect = slow(Millis) | down
 
 pub fn Plan.layer(self, site: Site) -> Layer { @calls[site.call].layers[site.layer] }
 
+pub fn Plan.caller_name(self, call: Size) -> Str {
+  caller = @calls[call].caller else return "the client"
+  @services[caller].name
+}
+
 pub fn Plan.callee_name(self, call: Size) -> Str { @services[@calls[call].callee].name }
 
 // Delays that overlap add up.

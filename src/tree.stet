@@ -40,13 +40,16 @@ fn request_row(number: Int, request: Request) -> List<Text> {
 }
 
 fn attempt_row(plan: Plan, attempt: Attempt, indent: Str) -> List<Text> {
+  outcome = attempt.ending.outcome.label
+  var notes = attempt.marks.map(mark => explain(plan, mark))
+  if explain_overrun(plan, attempt) is some(note) { notes.push(note) }
   [
     indent + plan.callee_name(attempt.call),
     millis.show(attempt.sent_at),
     millis.show(attempt.ending.at),
     attempt.deadline.map(at => millis.show(at)) else "-",
-    attempt.ending.outcome.label,
-    attempt.marks.map(mark => explain(plan, mark)).join("; "),
+    if attempt.is_ignored { "{outcome}, ignored" } else { outcome },
+    notes.join("; "),
   ]
 }
 
@@ -59,4 +62,12 @@ fn explain(plan: Plan, mark: Mark) -> Text {
     (:blocked, :breaker(id)) => "breaker {plan.breakers[id].name} is open"
     else => panic("a policy did what it can't do")
   }
+}
+
+fn explain_overrun(plan: Plan, attempt: Attempt) -> Text? {
+  abandoned = try attempt.serving?.abandoned
+  after = "after {plan.caller_name(abandoned.call)} gave up"
+  ran = "ran {millis.show(attempt.overrun())}"
+  if attempt.sent_at > abandoned.at { return "sent {after}, {ran}" }
+  if attempt.overrun() > 0 { "{ran} {after}" } else { none }
 }

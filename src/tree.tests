@@ -36,3 +36,29 @@ test "an attempt names each of its call's policies that had a hand in it" {
        └─ db   24ms   24ms      90ms  down     retry 2/2 (line 2); trial for breaker fuse; backup 1/1 (line 2)
     """
 }
+
+test "what kept running says for how long, and who gave up on it" {
+  services = `service web { call db call db } service db { work 10ms }`
+  expect drawn(services, "request web | backup 1 after 5ms  slow db by 50ms until 1ms") == """
+    CALL       SENT  ENDED  DEADLINE  OUTCOME      NOTES
+    request 1   0ms   25ms            ok
+    ├─ web      0ms   70ms         -  ok, ignored  ran 45ms after the client gave up
+    │  ├─ db    0ms   60ms         -  ok           ran 35ms after the client gave up
+    │  └─ db   60ms   70ms         -  ok           sent after the client gave up, ran 10ms
+    └─ web      5ms   25ms         -  ok           backup 1/1 (line 1)
+       ├─ db    5ms   15ms         -  ok
+       └─ db   15ms   25ms         -  ok
+    """
+}
+
+test "a failed parallel call abandons the others" {
+  services = `service a { parallel { call b call c | timeout 2ms } }`
+    + `service b { work 9ms } service c { work 4ms }`
+  expect drawn(services, "request a") == """
+    CALL       SENT  ENDED  DEADLINE  OUTCOME      NOTES
+    request 1   0ms    2ms            failed
+    └─ a        0ms    2ms         -  failed
+       ├─ b     0ms    9ms         -  ok, ignored  ran 7ms after a gave up
+       └─ c     0ms    2ms       2ms  timed out    ran 2ms after a gave up
+    """
+}
