@@ -2,10 +2,13 @@
 import ./audit { Audit }
 import ./plan { Plan, Scenario }
 import ./simulation
+import ./summary
 import ./tree
 
 pub fn evaluate(plan: Plan, scenario: Scenario) -> Text {
   run = simulation.run(plan, scenario)
   audit = Audit(run)
-  "== {scenario.name} ==\n\n{tree.draw(plan, audit)}"
+  var sections: List<Text> = ["== {scenario.name} ==\n", tree.draw(plan, audit)]
+  sections.append(summary.sections(plan, audit, run.changes))
+  sections.join("\n")
 }

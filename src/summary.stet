@@ -1,0 +1,100 @@
+// Writes the tables and the totals that follow the call tree.
+import unicode
+import ./audit { Audit }
+import ./millis { show }
+import ./plan { Plan }
+import ./simulation { BreakerChange }
+import ./spans { Outcome }
+import ./totals { Totals }
+
+// Each section ends with a line break.
+pub fn sections(plan: Plan, audit: Audit, changes: [BreakerChange]) -> List<Text> {
+  totals = Totals(plan, audit)
+  var parts = List<Text>()
+  if not totals.by_policy.is_empty() { parts.push(policy_table(plan, totals)) }
+  if not changes.is_empty() { parts.push(breaker_table(plan, changes)) }
+  parts.push(service_table(plan, totals))
+  parts.push(bottom_line(audit, totals))
+  parts
+}
+
+// Lists the worst first.
+fn policy_table(plan: Plan, totals: Totals) -> Text {
+  var rows: List<List<Text>> = [["CALL", "POLICY", "LINE", "EXTRA ATTEMPTS", "LED TO", "WORK"]]
+  for entry in totals.by_policy.entry_list().sorted_by(each => -each.value.load.calls) {
+    (site, extras) = (entry.key, entry.value)
+    layer = plan.layer(site)
+    rows.push([
+      "{plan.caller_name(site.call)} -> {plan.callee_name(site.call)}",
+      match layer.policy {
+        :retry(retry) => "retry {retry.limit}"
+        :backup(backup) => "backup {backup.limit}"
+        :timeout(_) | :breaker(_) => panic("a policy that makes no extra attempts was blamed")
+      },
+      "{layer.line}",
+      extras.attempts.with_commas(),
+      (extras.load.calls - extras.attempts).with_commas(),
+      show(extras.load.work),
+    ])
+  }
+
+  unicode.format_table(rows, [:left, :left, :right, :right, :right, :right])
+}
+
+fn breaker_table(plan: Plan, changes: [BreakerChange]) -> Text {
+  var rows: List<List<Text>> = [["BREAKER", "AT", "CHANGE"]]
+  for event in changes {
+    breaker = plan.breakers[event.breaker]
+    what = match event.change {
+      :opened => "opened after {counted(breaker.limits.failures, "failure")}"
+      :reopened => "stayed open after a failed trial"
+      :closed => "closed after {counted(breaker.limits.trials, "good trial")}"
+    }
+
+    rows.push([breaker.name, show(event.at), what])
+  }
+
+  unicode.format_table(rows, [:left, :right])
+}
+
+fn service_table(plan: Plan, totals: Totals) -> Text {
+  var rows: List<List<Text>> = [["SERVICE", "CALLS", "KEPT RUNNING", "WORK", "WASTED", "TOO LATE"]]
+  for service, load in totals.by_service {
+    rows.push([
+      plan.services[service].name,
+      load.calls.with_commas(),
+      load.kept_running.with_commas(),
+      show(load.work),
+      show(load.wasted),
+      show(load.late),
+    ])
+  }
+
+  unicode.format_table(rows, [:left, :right, :right, :right, :right, :right])
+}
+
+fn bottom_line(audit: Audit, totals: Totals) -> Text {
+  outcomes = Outcome.all.filter_map(outcome => {
+    count = audit.requests.count(request => request.ending.outcome == outcome)
+    if count == 0 { none } else { "{count.with_commas()} {outcome.label}" }
+  })
+
+  all = totals.all
+  var text = "{counted(audit.requests.size, "request")} ({outcomes.join(", ")})"
+  text += " became {counted(all.calls, "call")}, {totals.extra_calls().with_commas()} of them extra."
+  if totals.blocked > 0 {
+    text += " Breakers blocked {totals.blocked.with_commas()} more."
+  }
+
+  text += "\nOf {show(all.work)} of work, {show(all.wasted)} was wasted.\n"
+  if all.kept_running > 0 {
+    text += "{counted(all.kept_running, "call")} kept running after a caller gave up,"
+    text += " for {show(all.late)} of that work. All was quiet at {show(totals.quiet_at)}.\n"
+  }
+
+  text
+}
+
+fn counted(count: Int, noun: Str) -> Text {
+  if count == 1 { "1 {noun}" } else { "{count.with_commas()} {noun}s" }
+}

@@ -1,0 +1,56 @@
+import ./parser
+import ./simulation
+
+fn summarized(text: Str) -> Text {
+  plan = parser.parse(text)
+  run = simulation.run(plan, plan.scenarios[0])
+  sections(plan, Audit(run), run.changes).join("\n").trim_end()
+}
+
+// web is called 3 times, and db 3 * 4 times. Each call to db works for 100ms, and is awaited
+// for 10.
+test "each extra call is blamed on the nearest policy that made it one" {
+  text = """
+    service web \{ work 1ms  call db | timeout 10ms | retry 3 }
+    service db \{ work 100ms }
+    scenario s \{ request web | retry 2 }
+    """
+  expect summarized(text) == """
+    CALL               POLICY   LINE  EXTRA ATTEMPTS  LED TO   WORK
+    web -> db          retry 3     1               9       0  900ms
+    the client -> web  retry 2     3               2       2  202ms
+
+    SERVICE  CALLS  KEPT RUNNING     WORK   WASTED  TOO LATE
+    web          3             0      3ms      3ms       0ms
+    db          12            12  1,200ms  1,200ms   1,080ms
+
+    1 request (1 failed) became 15 calls, 13 of them extra.
+    Of 1,203ms of work, 1,203ms was wasted.
+    12 calls kept running after a caller gave up, for 1,080ms of that work. All was quiet at 213ms.
+    """
+}
+
+test "of two answers at the same instant, one is used and one is wasted" {
+  text = `service db { work 9ms } scenario s { request db | backup 1 after 5ms  slow db by 5ms until 1ms }`
+  expect summarized(text).ends_with("Of 23ms of work, 9ms was wasted.")
+}
+
+test "a breaker's changes are listed, and what it blocked isn't counted as a call" {
+  text = """
+    breaker fuse \{ failures 2 cooldown 100ms trials 1 }
+    service db \{ work 10ms }
+    scenario s \{ request db times 7 every 50ms | breaker fuse  down db until 200ms }
+    """
+  expect summarized(text) == """
+    BREAKER     AT  CHANGE
+    fuse      50ms  opened after 2 failures
+    fuse     150ms  stayed open after a failed trial
+    fuse     260ms  closed after 1 good trial
+
+    SERVICE  CALLS  KEPT RUNNING  WORK  WASTED  TOO LATE
+    db           5             0  20ms     0ms       0ms
+
+    7 requests (2 ok, 3 down, 2 blocked) became 5 calls, 0 of them extra. Breakers blocked 2 more.
+    Of 20ms of work, 0ms was wasted.
+    """
+}

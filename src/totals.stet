@@ -1,0 +1,56 @@
+// Adds up an audit, by service and by the policy to blame.
+import ./audit { Audit, Serving }
+import ./millis { Millis }
+import ./plan { Plan, Site }
+
+pub data Load {
+  calls: Int = 0,
+  kept_running: Int = 0,
+  work: Millis = 0,
+  wasted: Millis = 0,  // the work that no successful request used
+  late: Millis = 0,    // the wasted work that was done after a caller gave up
+}
+
+// The calls that are blamed on one policy. It made `attempts` of them, and those made the others.
+pub data Extras { attempts: Int = 0, load: Load = Load {} }
+
+pub data Totals {
+  all: Load = Load {},
+  by_service: Map<Size, Load> = Map(),
+  by_policy: Map<Site, Extras> = Map(),
+  blocked: Int = 0,      // These weren't sent, so they're in no Load.
+  quiet_at: Millis = 0,  // when the last service stopped
+}
+
+pub fn Totals.new(plan: Plan, audit: Audit) -> Totals {
+  var totals = Totals {}
+  for attempt in audit.attempts {
+    serving = attempt.serving else {
+      totals.blocked += 1
+      continue
+    }
+
+    kept_running = attempt.overrun() > 0
+    totals.quiet_at = max(totals.quiet_at, serving.ended_at)
+    totals.all.add(serving, kept_running)
+    edit service = totals.by_service.get_or_insert(plan.calls[attempt.call].callee, Load {})
+    service.add(serving, kept_running)
+
+    site = attempt.blame else continue
+    edit extras = totals.by_policy.get_or_insert(site, Extras {})
+    extras.load.add(serving, kept_running)
+    if site.call == attempt.call { extras.attempts += 1 }
+  }
+
+  totals
+}
+
+pub fn Totals.extra_calls(self) -> Int { @by_policy.values().sum(extras => extras.load.calls) }
+
+fn Load.add(edit self, serving: Serving, kept_running: Bool) {
+  @calls += 1
+  if kept_running { @kept_running += 1 }
+  @work = millis.add(@work, serving.work)
+  @late = millis.add(@late, serving.late_work)
+  if not serving.is_useful { @wasted = millis.add(@wasted, serving.work) }
+}
