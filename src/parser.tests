@@ -1,3 +1,5 @@
+import ./random_plans
+
 fn problem(text: Str) -> Text {
   _ = parse(text) catch e { return "{e.line}:{e.column}: {e.message}" }
   "accepted"
@@ -93,4 +95,11 @@ test "a named policy stands for its layers, which keep their own lines" {
   ]
   expect problem("policy p = p") == "1:12: there's no policy named `p` above this point"
   expect problem("policy retry = timeout 1s") == "1:8: there's already a policy named `retry`"
+}
+
+test "a damaged file is read or refused, without a panic" (seed: u32, position: u16, byte: u8?) {
+  var input = random_plans.write(seed, has_breakers: true).into_bytes()
+  index = Int(position) % input.size
+  if byte is some(new_byte) { input[index] = new_byte } else { input.truncate(index) }
+  _ = problem(input.utf8_lossy())
 }
