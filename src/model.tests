@@ -11,7 +11,7 @@ pub data Visit {
   until: Int,
   deadline: Int,
   work: List<(Int, Int)> = [],
-  is_useful: Bool = true,
+  could_be_useful: Bool = true,  // When backups answer at the same instant, any of them may win.
   abandoned_at: Int = no_limit,
   blame: (Int, Int)? = none,
 }
@@ -37,7 +37,7 @@ pub fn Model.requests(self) -> List<Answer> {
 fn answer(at: Int, is_ok: Bool, take visits: List<Visit>) -> Answer {
   for edit visit in visits {
     visit.abandoned_at = min(visit.abandoned_at, at)
-    visit.is_useful = visit.is_useful and is_ok
+    visit.could_be_useful = visit.could_be_useful and is_ok
   }
 
   Answer { at, is_ok, visits }
@@ -89,8 +89,9 @@ fn Model.through(self, call: Int, layer: Int, at: Int, limits: Limits) -> Answer
       }
 
       copies.sort_by(one => if one.is_ok { (0, one.at) } else { (1, -one.at) })
-      losers = answer(copies[0].at, false, all_visits(copies[1..]))
-      answer(copies[0].at, copies[0].is_ok, copies[0].visits + losers.visits)
+      tied = copies.count(one => one.is_ok and one.at == copies[0].at)
+      losers = answer(copies[0].at, false, all_visits(copies[tied..]))
+      answer(copies[0].at, copies[0].is_ok, all_visits(copies[..tied]) + losers.visits)
     }
     :breaker(_) => panic("the model has no breakers")
   }
