@@ -4,12 +4,22 @@ import io
 import system
 import ./millis
 import ./parser
+import ./plan { Count, Plan, Scenario }
 import ./report
+import ./simulation
 
 // Runs the scenarios in FILE, or in standard input, and shows how their calls multiply.
-data Options { file: cli.FileOrDash? }
+data Options {
+  file: cli.FileOrDash?,
+  scenario: Text?,    // run only this scenario
+  summary: Bool,      // leave out the call tree
+  depth: Count?,      // draw only N levels of the call tree
+  max_calls: Count?,  // stop with an error if a scenario makes more than N calls
+}
 
-Options is cli.Cli { file as "FILE" }
+Options is cli.Cli {
+  file as "FILE", scenario as "-s --scenario NAME", depth as "-d --depth"
+}
 
 data Failure { exit_code: u8, message: Text }
 
@@ -32,16 +42,32 @@ fn run(options: Options) {
     fail Failure { exit_code: bad_plan, message: "{source}:{e.line}:{e.column}: {e.message}" }
   }
 
-  for index, scenario in plan.scenarios {
-    output = report.evaluate(plan, scenario) catch millis.Overflow {} {
-      fail Failure {
-        exit_code: bad_plan,
-        message: "scenario `{scenario.name}` takes more milliseconds than can be counted",
+  settings = report.Settings {
+    has_tree: not options.summary,
+    max_depth: options.depth,
+    max_calls: options.max_calls,
+  }
+
+  for index, scenario in chosen_scenarios(plan, options.scenario) {
+    output = report.evaluate(plan, scenario, settings) catch e {
+      problem = match e {
+        millis.Overflow(_) => "takes more milliseconds than can be counted"
+        simulation.TooManyCalls(excess) => "makes more calls than --max-calls {excess.limit} allows"
       }
+
+      fail Failure { exit_code: bad_plan, message: "scenario `{scenario.name}` {problem}" }
     }
 
     print(if index == 0 { output } else { "\n" + output })
   }
+}
+
+fn chosen_scenarios(plan: Plan, wanted: Text?) -> List<Scenario> {
+  name = wanted else return plan.scenarios
+  if plan.scenarios.first_where(scenario => scenario.name == name) is some(found) { return [found] }
+
+  names = plan.scenarios.map(scenario => scenario.name).join(", ")
+  fail Failure { exit_code: bad_usage, message: "there's no scenario `{name}`, only {names}" }
 }
 
 fn print(text: Str) {

@@ -48,3 +48,34 @@ test "a reader that goes away ends the tool with 141" with scenarios {
     expect process.wait_for_exit(1m) == 141
   })
 }
+
+test "options choose the scenario, and how much of the tree is drawn" with scenarios {
+  with_tool(() => {
+    expect headings(run_command("shop -s outage")) == ["== outage =="]
+    expect run_command("shop -s storm")
+      == refusal(2, "there's no scenario `storm`, only calm, outage")
+
+    write_file("chain", `service a { call b } service b {} scenario s { request a }`)
+    expect run_command("chain --depth 1").stdout.contains("└─ (1 more)")
+    expect run_command("chain --depth 2") == run_command("chain")
+    expect run_command("chain --depth 0").exit_code == 2
+    brief = run_command("chain --summary").stdout
+    expect brief.contains("became 2 calls") and not brief.contains("└─")
+  })
+}
+
+test "--max-calls stops a storm, even one that a breaker blocks" with scenarios {
+  with_tool(() => {
+    write_file(
+      "storm",
+      """
+        breaker fuse \{ failures 1 cooldown 1s trials 1 }
+        service a \{}
+        scenario s \{ request a | breaker fuse | retry 9  down a }
+        """,
+    )
+    expect run_command("storm --max-calls 10").exit_code == 0
+    expect run_command("storm --max-calls 9")
+      == refusal(1, "scenario `s` makes more calls than --max-calls 9 allows")
+  })
+}

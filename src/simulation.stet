@@ -4,7 +4,7 @@ import ./agenda { Agenda, Rank }
 import ./breaker { Breaker, Change, Pass }
 import ./budget { Boundary }
 import ./millis { Millis }
-import ./plan { Plan, Scenario, Site }
+import ./plan { Count, Plan, Scenario, Site }
 import ./spans { Outcome, Spans, Task }
 
 pub data Run {
@@ -15,6 +15,8 @@ pub data Run {
 
 pub type Verdict = trial | blocked
 pub data BreakerChange { breaker: Size, change: Change, at: Millis }
+
+pub data TooManyCalls { limit: Count }
 
 type Event =
   | start(span: Size)
@@ -35,6 +37,8 @@ type Progress {
 type Simulation {
   plan: read Plan,
   scenario: read Scenario,
+  max_calls: Count?,
+  calls: Int = 0,  // sent or blocked
   agenda: Agenda<Event>,
   spans: Spans,
   progress: List<Progress> = [],  // by the span's id
@@ -43,9 +47,17 @@ type Simulation {
   changes: List<BreakerChange> = [],
 }
 
-pub fn run(plan: Plan, scenario: Scenario) -> Run {
+pub fn run(plan: Plan, scenario: Scenario, max_calls: Count? = none) -> Run {
   breakers = plan.breakers.map(named => Breaker(named.limits))
-  var simulation = Simulation { plan, scenario, agenda: Agenda.new(), spans: Spans(), breakers }
+  var simulation = Simulation {
+    plan,
+    scenario,
+    max_calls,
+    agenda: Agenda.new(),
+    spans: Spans(),
+    breakers,
+  }
+
   for index, traffic in scenario.traffic {
     simulation.schedule(traffic.first_at, :arrival(index, 1))
   }
@@ -191,6 +203,7 @@ fn Simulation.hear_in_policy(edit self, id: Size, site: Site, outcome: Outcome) 
 fn Simulation.admit(edit self, id: Size, site: Site) -> Bool {
   :breaker(breaker) = @plan.layer(site).policy else return true
   pass = @breakers[breaker].admit(@agenda.now) else {
+    @count_call()
     @verdicts[id] = :blocked
     return false
   }
@@ -210,8 +223,14 @@ fn Simulation.tell_breaker(edit self, id: Size, breaker: Size, outcome: Outcome)
 fn Simulation.send(edit self, id: Size, call: Size) {
   require @has_time(id)
 
+  @count_call()
   if @spans.all[id].budget.cutoff is some(cutoff) { @schedule(cutoff, :cutoff(id)) }
   @open(id, :serve(@plan.calls[call].callee))
+}
+
+fn Simulation.count_call(edit self) {
+  @calls += 1
+  if @max_calls is some(limit) and @calls > limit { fail TooManyCalls { limit } }
 }
 
 // A service meets the faults that are in force as the call arrives. Their delays come first.

@@ -2,31 +2,47 @@
 import unicode
 import ./audit { Attempt, Audit, Mark, Request }
 import ./millis
-import ./plan { Plan }
+import ./plan { Count, Plan }
 
 // An attempt that has yet to be drawn.
-type Branch { attempt: Size, indent: Text, is_last: Bool }
+type Branch { attempt: Size, depth: Int, indent: Text, is_last: Bool }
 
-pub fn draw(plan: Plan, audit: Audit) -> Text {
+// What's below `max_depth` is folded into a count.
+pub fn draw(plan: Plan, audit: Audit, max_depth: Count? = none) -> Text {
+  below = descendant_counts(audit)
   var rows: List<List<Text>> = [["CALL", "SENT", "ENDED", "DEADLINE", "OUTCOME", "NOTES"]]
   for index, request in audit.requests {
     rows.push(request_row(index + 1, request))
-    var pending = branches(request.children, "")
+    var pending = branches(request.children, 1, "")
     while pending.pop() is some(branch) {
       attempt = audit.attempts[branch.attempt]
       (joint, rail) = if branch.is_last { ("└─ ", "   ") } else { ("├─ ", "│  ") }
       rows.push(attempt_row(plan, attempt, branch.indent + joint))
-      pending.append(branches(attempt.children, branch.indent + rail))
+      if max_depth == branch.depth and not attempt.children.is_empty() {
+        rows.push(["{branch.indent}{rail}└─ ({below[branch.attempt].with_commas()} more)"])
+      } else {
+        pending.append(branches(attempt.children, branch.depth + 1, branch.indent + rail))
+      }
     }
   }
 
   unicode.format_table(rows, [:left, :right, :right, :right])
 }
 
+// An attempt comes after its caller, so going backward finds its children already counted.
+fn descendant_counts(audit: Audit) -> List<Int> {
+  var counts = List.filled(audit.attempts.size, 0)
+  for id, attempt in reverse audit.attempts {
+    counts[id] = attempt.children.sum(child => 1 + counts[child])
+  }
+
+  counts
+}
+
 // Lists them backward, ready to be popped.
-fn branches(attempts: [Size], indent: Str) -> List<Branch> {
+fn branches(attempts: [Size], depth: Int, indent: Str) -> List<Branch> {
   attempts.reversed()
-    .map(attempt => Branch { attempt, indent, is_last: attempts.last() == attempt })
+    .map(attempt => Branch { attempt, depth, indent, is_last: attempts.last() == attempt })
 }
 
 fn request_row(number: Int, request: Request) -> List<Text> {

@@ -1,9 +1,9 @@
 import ./parser
 import ./simulation
 
-fn drawn(services: Str, script: Str) -> Text {
+fn drawn(services: Str, script: Str, max_depth: Count? = none) -> Text {
   plan = parser.parse("{services} scenario test \{ {script} }")
-  draw(plan, Audit(simulation.run(plan, plan.scenarios[0]))).trim_end()
+  draw(plan, Audit(simulation.run(plan, plan.scenarios[0])), max_depth).trim_end()
 }
 
 test "each call is drawn under its caller" {
@@ -60,5 +60,15 @@ test "a failed parallel call abandons the others" {
     └─ a        0ms    2ms         -  failed
        ├─ b     0ms    9ms         -  ok, ignored  ran 7ms after a gave up
        └─ c     0ms    2ms       2ms  timed out    ran 2ms after a gave up
+    """
+}
+
+test "calls that are too deep are counted" {
+  services = `service web { call cart call db } service cart { call db } service db {}`
+  expect drawn(services, "request web", max_depth: 1) == """
+    CALL            SENT  ENDED  DEADLINE  OUTCOME  NOTES
+    request 1        0ms    0ms            ok
+    └─ web           0ms    0ms         -  ok
+       └─ (3 more)
     """
 }
