@@ -79,3 +79,36 @@ test "--max-calls stops a storm, even one that a breaker blocks" with scenarios 
       == refusal(1, "scenario `s` makes more calls than --max-calls 9 allows")
   })
 }
+
+const checkout_example: [u8] = embed "../examples/checkout.calls"
+const checkout_report: [u8] = embed "../examples/checkout.out"
+const marketplace_example: [u8] = embed "../examples/marketplace.calls"
+const breaker_example: [u8] = embed "../examples/breaker.calls"
+const legacy_example: [u8] = embed "../examples/legacy.calls"
+
+fn report_on(example: [u8]) -> Text { run_command("", input: example.utf8_lossy()).stdout }
+
+fn call_counts(example: [u8]) -> Text {
+  report_on(example).lines().filter(line => line.contains(" became ")).join("\n")
+}
+
+test "the examples show what they say they do" with scenarios {
+  with_tool(() => {
+    expect report_on(checkout_example) == checkout_report.utf8_lossy()
+
+    // On the slow day: 2 checkouts, 8 carts, 8 pricings, 8 * 4 stocks, and 32 * 4 * 2 queries.
+    expect call_counts(marketplace_example) == """
+      1 request (1 ok) became 6 calls, 0 of them extra.
+      1 request (1 ok) became 7 calls, 1 of them extra.
+      1 request (1 failed) became 306 calls, 301 of them extra.
+      """
+    expect call_counts(breaker_example) == """
+      8 requests (2 ok, 1 down, 5 blocked) became 6 calls, 2 of them extra. Breakers blocked 14 more.
+      8 requests (3 ok, 3 down, 2 blocked) became 12 calls, 6 of them extra. Breakers blocked 2 more.
+      """
+    expect call_counts(legacy_example) == """
+      1 request (1 timed out) became 3 calls, 1 of them extra.
+      1 request (1 timed out) became 7 calls, 5 of them extra.
+      """
+  })
+}

@@ -27,3 +27,28 @@ expect_text err 'no such file or folder'
 
 expect_exit 0 "$PROGRAM" --help
 expect_text out usage
+
+# Five layers of ten attempts each. The whole tree is drawn, and it's the same both times.
+cat > storm <<'END'
+service a { call b | retry 9 }
+service b { call c | retry 9 }
+service c { call d | retry 9 }
+service d { call db | timeout 5ms | backup 9 after 1ms }
+service db { work 1s }
+scenario storm { request a | retry 9 }
+END
+expect_exit 0 "$PROGRAM" storm
+expect_text out 'became 111,110 calls, 111,105 of them extra'
+test "$(grep -c '─ db ' out)" = 100000
+"$PROGRAM" < storm | cmp - out
+
+expect_exit 1 "$PROGRAM" storm --max-calls 1000
+expect_text err 'more calls than --max-calls 1000'
+
+# A very long chain of services doesn't overflow the stack.
+awk 'BEGIN {
+  for (i = 1; i < 100000; i++) print "service s" i " { call s" i + 1 " | timeout 1s }"
+  print "service s100000 { work 2s } scenario chain { request s1 }"
+}' > chain
+expect_exit 0 "$PROGRAM" chain --depth 1
+expect_text out '(99,999 more)'
