@@ -40,6 +40,8 @@ pub fn Breaker.admit(edit self, now: Millis) -> Pass? {
     @opened_at is some(since) and (now < since + @limits.cooldown or @trials_sent == @limits.trials)
   }
 
+  claim if result is some(pass) { pass.era == @era }
+
   since = @opened_at else return Pass { era: @era, is_trial: false }
   if now - since < @limits.cooldown or @trials_sent == @limits.trials { return none }
   @trials_sent += 1
@@ -62,7 +64,17 @@ pub fn Breaker.record(edit self, take pass: Pass, is_ok: Bool, now: Millis) -> C
     }
   }
 
-  claim @limits == old @limits
+  // A closed breaker opens on the last of its failures in a row, and then earlier passes are stale.
+  claim if old pass.era == old @era and old @opened_at is none {
+    if not is_ok and old @failures + 1 >= @limits.failures {
+      @opened_at == now and @era > old @era
+    } else {
+      @opened_at is none and @failures == (if is_ok { 0 } else { old @failures + 1 })
+    }
+  }
+
+  claim if @era != old @era { @trials_sent == 0 and @trials_passed == 0 and @failures == 0 }
+  claim @limits == old @limits and @era >= old @era
 
   if pass.era != @era { return none }
 
