@@ -12,3 +12,17 @@
 5. Every extra call is blamed on exactly one policy, and no policy makes more attempts than it declares.
 6. All work is counted, including what runs on after its caller gave up.
 7. The virtual clock never runs backward, and the same file always gives the same report.
+
+## Other rules that a user would notice
+- The network takes no time, and a service handles any number of calls at once without slowing down. Only the script makes it slow.
+- A fault applies to the calls that arrive from its `from` up to, but not at, its `until`. It doesn't touch a call that arrived earlier.
+- Scripted delays that overlap add up, and come before a service's first step. A service that's both slow and down fails after the delay.
+- An answer that comes exactly at the deadline counts, and one that comes exactly when a backup is due prevents that backup.
+- If two copies of a call succeed at the same instant, one wins. It's the same one in every run, but needn't be the one that was sent first.
+- A new request arrives after all else at its instant. Requests at the same instant arrive in the file's order.
+- A service that heeds deadlines answers `timed out`, with no work, to a call whose deadline has already passed.
+- A breaker counts every outcome but `ok` as a failure, including a timeout that was set outside it. A retry treats `blocked` like any other failure.
+- A trial call that never times out keeps its breaker open until it ends.
+- A count is at least 1, and a timeout or a cooldown at least 1ms. A file needs a scenario, and a scenario needs a request.
+- A name begins with an ASCII letter, and goes on with those, digits, `_`, `-` and `.`. Line breaks only end comments.
+- If a time or a total would pass 2^63 - 1 ms, the scenario is an error. The reports before it are still printed, and later scenarios aren't run.
