@@ -23,6 +23,22 @@ pub fn Budget.across(self, boundary: Boundary) -> Budget {
   // No time is lost on the way down, other than to a timeout.
   claim result.deadline == @deadline or (boundary is :timeout(at) and result.deadline == at)
 
+  // Within a service, an inherited cutoff is kept, and only a timeout brings it forward.
+  claim if boundary is not :service(_) {
+    is_no_later(result.cutoff, @cutoff)
+      and (result.cutoff == @cutoff or (boundary is :timeout(at) and result.cutoff == at))
+  }
+
+  // A service that heeds its deadline stops waiting then. Any other begins with no cutoff.
+  claim if boundary is :service(heeds_deadline) {
+    if heeds_deadline { result.cutoff == @deadline } else { result.cutoff is none }
+  }
+
+  // No timeout lets a service that heeds its deadline wait past it, or makes it give up before it.
+  claim if @cutoff == @deadline and boundary is not :service(false) {
+    result.cutoff == result.deadline
+  }
+
   match boundary {
     :nothing => self
     :timeout(at) => Budget { deadline: earlier(@deadline, at), cutoff: earlier(@cutoff, at) }
@@ -32,6 +48,8 @@ pub fn Budget.across(self, boundary: Boundary) -> Budget {
 
 // Returns whether a step or an attempt may begin at that time.
 pub fn Budget.allows_start(self, at: Millis) -> Bool {
+  claim result == not is_no_later(@cutoff, at)
+
   cutoff = @cutoff else return true
   at < cutoff
 }
