@@ -21,7 +21,11 @@ pub type Breaker {
 // Leave for one call to go through. It's handed back with that call's outcome.
 pub unique type Pass { era: Int, pub readonly is_trial: Bool }
 
-pub fn Breaker.new(limits: Limits) -> Breaker { Breaker { limits } }
+pub fn Breaker.new(limits: Limits) -> Breaker {
+  claim result.limits == limits and result.opened_at is none and result.failures == 0
+
+  Breaker { limits }
+}
 
 // Returns none if the call is blocked.
 pub fn Breaker.admit(edit self, now: Millis) -> Pass? {
@@ -40,7 +44,9 @@ pub fn Breaker.admit(edit self, now: Millis) -> Pass? {
     @opened_at is some(since) and (now < since + @limits.cooldown or @trials_sent == @limits.trials)
   }
 
-  claim if result is some(pass) { pass.era == @era }
+  claim if result is some(pass) {
+    pass.era == @era and pass.is_trial == (@opened_at is not none)
+  }
 
   since = @opened_at else return Pass { era: @era, is_trial: false }
   if now - since < @limits.cooldown or @trials_sent == @limits.trials { return none }
@@ -71,6 +77,14 @@ pub fn Breaker.record(edit self, take pass: Pass, is_ok: Bool, now: Millis) -> C
     } else {
       @opened_at is none and @failures == (if is_ok { 0 } else { old @failures + 1 })
     }
+  }
+
+  // Every change is reported as what it was, and nothing else is.
+  claim match result {
+    none => @era == old @era and @opened_at == old @opened_at
+    some(:opened) => old @opened_at is none and @opened_at == now
+    some(:reopened) => old @opened_at is not none and @opened_at == now and @era > old @era
+    some(:closed) => old @opened_at is not none and @opened_at is none
   }
 
   claim if @era != old @era { @trials_sent == 0 and @trials_passed == 0 and @failures == 0 }
