@@ -7,11 +7,25 @@ pub type Rank = (Int, Int)
 type Entry<T> { at: Millis, rank: Rank, serial: Int, event: T }
 
 pub type Agenda<T> { pub readonly now: Millis = 0, entries: Heap<Entry<T>>, added: Int = 0 }
+  claim is_heap(@entries.items(), (a, b) => is_before(a, b))
+
+  // The clock never passes an event that's still waiting, and never runs backward.
+  claim every entry in @entries.items() { entry.at >= @now }
+  claim every method { @now >= old @now }
+
+// Returns whether that event is waiting.
+pub spec fn Agenda.has(self, event: T) -> Bool {
+  any entry in @entries.items() { identical(entry.event, event) }
+}
 
 pub fn Agenda.new() -> Agenda<T> { Agenda { entries: Heap() } }
 
 pub fn Agenda.add(edit self, at: Millis, rank: Rank, take event: T) {
   require at >= @now
+  claim @now == old @now
+  claim every other: T {
+    @has(other) == ((old self).has(other) or identical(other, old event))
+  }
 
   @entries.push(Entry { at, rank, serial: @added, event }, (a, b) => is_before(a, b))
   @added += 1
@@ -19,6 +33,19 @@ pub fn Agenda.add(edit self, at: Millis, rank: Rank, take event: T) {
 
 // Moves the clock to the next event, and returns that event.
 pub fn Agenda.advance(edit self) -> T? {
+  // No event is lost, and none is made up.
+  claim every event: T {
+    if result is some(next) and identical(next, event) {
+      (old self).has(event)
+    } else {
+      @has(event) == (old self).has(event)
+    }
+  }
+
+  claim if result is none {
+    every event: T { not @has(event) }
+  }
+
   entry = try @entries.pop((a, b) => is_before(a, b))
   @now = entry.at
   take entry.event
