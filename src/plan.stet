@@ -15,7 +15,10 @@ pub data Plan {
 
 pub data Service { name: Text, heeds_deadline: Bool = true, steps: List<Step> = [] }
 
-pub type Step = work(Millis) | call(Size) | parallel(List<Size>)
+pub type Step = work(Millis) | call(Size) | parallel(ParallelCalls)
+
+// With no call to hear from, the step would never end.
+pub type ParallelCalls = List<Size> where it.size > 0
 
 // One place in the file where a service, or a scenario's client, calls a service. Each layer
 // wraps the ones before it.

@@ -1,5 +1,7 @@
 // Runs a scenario on the virtual clock. Each span is a small state machine: `start` sets it going,
 // and `hear` tells it how a child ended. Either one returns an outcome if the span is then done.
+part proofs/outcomes
+
 import ./agenda { Agenda, Rank }
 import ./breaker { Breaker, Change, Pass }
 import ./budget { Boundary }
@@ -48,6 +50,11 @@ type Simulation {
 }
 
 pub fn run(plan: Plan, scenario: Scenario, max_calls: Count? = none) -> Run {
+  // No call is left without an outcome.
+  claim if succeeds {
+    every span in result.spans.all { span.ending is not none }
+  }
+
   breakers = plan.breakers.map(named => Breaker(named.limits))
   var simulation = Simulation {
     plan,
@@ -59,11 +66,18 @@ pub fn run(plan: Plan, scenario: Scenario, max_calls: Count? = none) -> Run {
   }
 
   for index, traffic in scenario.traffic {
+    invariant simulation.is_on_track(apart_from: none)
+
     simulation.schedule(traffic.first_at, :arrival(index, 1))
   }
 
-  while simulation.agenda.advance() is some(event) { simulation.handle(event) }
-  if simulation.spans.all.any(span => span.ending is none) { panic("a call has no outcome") }
+  while simulation.agenda.advance() is some(event) {
+    invariant simulation.is_on_track(apart_from: none)
+
+    simulation.handle(event)
+  }
+
+  proof all_have_ended(simulation, 0)
 
   Run {
     spans: take simulation.spans,
@@ -94,6 +108,9 @@ fn Simulation.has_heard_all(self, id: Size) -> Bool {
 }
 
 fn Simulation.handle(edit self, event: Event) {
+  proved require @is_on_track(apart_from: event.span())
+  claim if succeeds { @is_on_track(apart_from: none) }
+
   match event {
     :start(id) => if @start(id) is some(outcome) { @finish(id, outcome) }
     :work_done(id) => @finish(id, :ok)
@@ -111,6 +128,9 @@ fn Simulation.handle(edit self, event: Event) {
 }
 
 fn Simulation.open(edit self, parent: Size?, task: Task) {
+  proved require @is_on_track(apart_from: parent)
+  claim if succeeds { @is_on_track(apart_from: none) }
+
   id = @spans.open(parent, task, @boundary(task), @agenda.now)
   @progress.push(Progress {})
   if parent is some(above) { @progress[above].children += 1 }
@@ -126,6 +146,9 @@ fn Simulation.boundary(self, task: Task) -> Boundary {
 }
 
 fn Simulation.open_call(edit self, parent: Size, call: Size) {
+  proved require @is_on_track(apart_from: parent)
+  claim if succeeds { @is_on_track(apart_from: none) }
+
   @open(parent, wrapped_by(Site { call, layer: @plan.calls[call].layers.size }))
 }
 
@@ -140,14 +163,25 @@ fn wrapped_by(site: Site) -> Task {
 
 // Ends a span, and then each span above it that this completes.
 fn Simulation.finish(edit self, first: Size, first_outcome: Outcome) {
+  proved require @is_on_track(apart_from: first)
+  claim if succeeds { @is_on_track(apart_from: none) }
+
   var id = first, outcome = first_outcome
   while @spans.end(id, outcome, @agenda.now) is some(parent) {
+    invariant @is_on_track(apart_from: id)
+
+    @progress[parent].heard += 1
     outcome = @hear(parent, outcome) else return
     id = parent
   }
 }
 
 fn Simulation.start(edit self, id: Size) -> Outcome? {
+  proved require @is_on_track(apart_from: id)
+  claim if succeeds {
+    @is_on_track(apart_from: if result is none { none } else { id })
+  }
+
   match @spans.all[id].task {
     :request(call) => @open_call(id, call)
     :policy(site) => if @admit(id, site) { @launch(id, site) } else { return :blocked }
@@ -161,7 +195,11 @@ fn Simulation.start(edit self, id: Size) -> Outcome? {
 }
 
 fn Simulation.hear(edit self, id: Size, outcome: Outcome) -> Outcome? {
-  @progress[id].heard += 1
+  proved require @is_on_track(apart_from: id)
+  claim if succeeds {
+    @is_on_track(apart_from: if result is none { none } else { id })
+  }
+
   match @spans.all[id].task {
     :request(_) | :attempt(_) => outcome
     :policy(site) => @hear_in_policy(id, site, outcome)
@@ -175,6 +213,9 @@ fn Simulation.hear(edit self, id: Size, outcome: Outcome) -> Outcome? {
 // Starts what a policy wraps. If that policy is a backup, this also sets the timer for the next
 // copy.
 fn Simulation.launch(edit self, id: Size, site: Site) {
+  proved require @is_on_track(apart_from: id)
+  claim if succeeds { @is_on_track(apart_from: none) }
+
   @open(id, wrapped_by(site))
   :backup(backup) = @plan.layer(site).policy else return
   at = backup.next_at(@progress[id].children, @agenda.now, @spans.all[id].budget) else return
@@ -182,6 +223,11 @@ fn Simulation.launch(edit self, id: Size, site: Site) {
 }
 
 fn Simulation.hear_in_policy(edit self, id: Size, site: Site, outcome: Outcome) -> Outcome? {
+  proved require @is_on_track(apart_from: id)
+  claim if succeeds {
+    @is_on_track(apart_from: if result is none { none } else { id })
+  }
+
   match @plan.layer(site).policy {
     :timeout(_) => outcome
     :breaker(breaker) => {
@@ -221,6 +267,9 @@ fn Simulation.tell_breaker(edit self, id: Size, breaker: Size, outcome: Outcome)
 
 // A timeout needs no timer of its own, because every attempt inside it stops waiting at the cutoff.
 fn Simulation.send(edit self, id: Size, call: Size) {
+  proved require @is_on_track(apart_from: id)
+  claim if succeeds { @is_on_track(apart_from: none) }
+
   require @has_time(id)
 
   @count_call()
@@ -235,6 +284,11 @@ fn Simulation.count_call(edit self) {
 
 // A service meets the faults that are in force as the call arrives. Their delays come first.
 fn Simulation.start_serving(edit self, id: Size, service: Size) -> Outcome? {
+  proved require @is_on_track(apart_from: id)
+  claim if succeeds {
+    @is_on_track(apart_from: if result is none { none } else { id })
+  }
+
   if not @has_time(id) { return :timed_out }
   delay = @scenario.delay(service, @agenda.now)
   if delay == 0 { return @take_step(id, service) }
@@ -243,6 +297,11 @@ fn Simulation.start_serving(edit self, id: Size, service: Size) -> Outcome? {
 }
 
 fn Simulation.take_step(edit self, id: Size, service: Size) -> Outcome? {
+  proved require @is_on_track(apart_from: id)
+  claim if succeeds {
+    @is_on_track(apart_from: if result is none { none } else { id })
+  }
+
   if @scenario.is_down(service, @spans.all[id].started_at) { return :down }
   step = @plan.services[service].steps.get(@progress[id].next_step) else return :ok
   if not @has_time(id) { return :timed_out }

@@ -2,7 +2,7 @@
 // simulation can only change it through `open` and `end`, so the claims here cover every run.
 import ./budget { Boundary, Budget, is_no_later }
 import ./millis { Millis }
-import ./plan { Site }
+import ./plan { ParallelCalls, Site }
 
 pub table Outcome | label: Str {
   ok              | "ok"
@@ -20,7 +20,7 @@ pub type Task =
   | attempt(call: Size)
   | serve(service: Size)
   | work(Millis)
-  | parallel(calls: List<Size>)
+  | parallel(calls: ParallelCalls)
 
 // `order` counts the endings before this one, so it tells apart those at the same instant.
 pub data Ending { at: Millis, outcome: Outcome, order: Int }
@@ -61,6 +61,9 @@ pub fn Spans.open(
 ) -> Size {
   require if parent is some(id) { id < @all.size }
 
+  claim result == old @all.size and @all == old @all + [@all[result]]
+  claim @all[result].parent == parent and @is_open(result)
+
   (depth, inherited) = match parent {
     some(id) => (@all[id].depth + 1, @all[id].budget)
     none => (0, Budget {})
@@ -77,6 +80,8 @@ pub fn Spans.end(edit self, id: Size, outcome: Outcome, now: Millis) -> Size? {
   claim if old @is_open(id) {
     @all[id].ending is some(ending) and ending.outcome == outcome and ending.at == now
   }
+
+  claim @all == (old @all).with_item_at(id, Span { ..(old @all)[id], ending: @all[id].ending })
 
   // A parent is told of a span's first outcome only, and only while it's still waiting.
   claim if old @is_open(id) and @all[id].parent is some(parent) and @is_open(parent) {

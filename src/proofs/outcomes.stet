@@ -1,0 +1,45 @@
+// Why every span gets an outcome: until it has one, it's waiting for an event or for a child.
+part of simulation
+
+spec fn Event.span(self) -> Size? {
+  match self {
+    :start(id) | :work_done(id) | :retry_due(id, _) | :backup_due(id, _) | :cutoff(id) => id
+    :arrival(_, _) => none
+  }
+}
+
+// Cutoffs and backups don't count, since a span mustn't depend on having one.
+spec fn has_event(events: Agenda<Event>, id: Size) -> Bool {
+  events.has(:start(id))
+    or events.has(:work_done(id))
+    or any site: Site { events.has(:retry_due(id, site)) }
+}
+
+spec fn open_children(record: Spans, id: Int) -> Int {
+  record.all.count(span => span.parent == id and span.ending is none)
+}
+
+// Each open span knows how many of its children are open, and has something to wait for. That
+// needn't be so of the one that's now being handled.
+spec fn Simulation.is_on_track(self, apart_from: Size?) -> Bool {
+  @progress.size == @spans.all.size and every id in 0..@spans.all.size {
+    if @spans.all[id].ending is none {
+      @progress[id].children - @progress[id].heard == open_children(@spans, id)
+        and (apart_from == id or open_children(@spans, id) > 0 or has_event(@agenda, id))
+    }
+  }
+}
+
+// A child comes after its parent, so with no events left, the last open span would have nothing to
+// wait for.
+proof fn all_have_ended(simulation: Simulation, from: Size) {
+  require simulation.is_on_track(apart_from: none),
+    every event: Event { not simulation.agenda.has(event) }
+  claim every id in from..simulation.spans.all.size { simulation.spans.all[id].ending is not none }
+  decreases simulation.spans.all.size - from
+
+  if from < simulation.spans.all.size {
+    all_have_ended(simulation, from + 1)
+    prove open_children(simulation.spans, from) == 0
+  }
+}
