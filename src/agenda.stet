@@ -13,18 +13,22 @@ pub type Agenda<T> { pub readonly now: Millis = 0, entries: Heap<Entry<T>>, adde
   claim every entry in @entries.items() { entry.at >= @now }
   claim every method { @now >= old @now }
 
-// Returns whether that event is waiting.
-pub spec fn Agenda.has(self, event: T) -> Bool {
-  any entry in @entries.items() { identical(entry.event, event) }
+// Returns whether that event is waiting for that time.
+pub spec fn Agenda.has(self, at: Millis, event: T) -> Bool {
+  any entry in @entries.items() { entry.at == at and identical(entry.event, event) }
 }
 
 pub fn Agenda.new() -> Agenda<T> { Agenda { entries: Heap() } }
 
 pub fn Agenda.add(edit self, at: Millis, rank: Rank, take event: T) {
   require at >= @now
+
   claim @now == old @now
-  claim every other: T {
-    @has(other) == ((old self).has(other) or identical(other, old event))
+  claim every time: Millis {
+    every other: T {
+      @has(time, other)
+        == ((old self).has(time, other) or (time == at and identical(other, old event)))
+    }
   }
 
   @entries.push(Entry { at, rank, serial: @added, event }, (a, b) => is_before(a, b))
@@ -33,18 +37,18 @@ pub fn Agenda.add(edit self, at: Millis, rank: Rank, take event: T) {
 
 // Moves the clock to the next event, and returns that event.
 pub fn Agenda.advance(edit self) -> T? {
-  // No event is lost, and none is made up.
-  claim every event: T {
-    if result is some(next) and identical(next, event) {
-      (old self).has(event)
-    } else {
-      @has(event) == (old self).has(event)
+  // An event comes out at its own time. None is lost, and none is made up.
+  claim every at: Millis {
+    every event: T {
+      if result is some(next) and identical(next, event) and at == @now {
+        (old self).has(at, event)
+      } else {
+        @has(at, event) == (old self).has(at, event)
+      }
     }
   }
 
-  claim if result is none {
-    every event: T { not @has(event) }
-  }
+  claim if result is none { @entries.is_empty() }
 
   entry = try @entries.pop((a, b) => is_before(a, b))
   @now = entry.at

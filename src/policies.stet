@@ -3,7 +3,10 @@ import ./budget { Budget }
 import ./millis { Millis }
 import ./plan { Count }
 
-pub type Policy = timeout(Millis) | retry(Retry) | backup(Backup) | breaker(Size)
+pub type Policy = timeout(Timeout) | retry(Retry) | backup(Backup) | breaker(Size)
+
+// With no time at all, the first attempt would already be too late.
+pub type Timeout = Int where it >= 1
 
 // In both, `limit` doesn't count the first attempt.
 pub data Retry { limit: Count, backoff: Millis = 0, doubles: Bool = false }

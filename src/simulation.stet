@@ -1,6 +1,6 @@
 // Runs a scenario on the virtual clock. Each span is a small state machine: `start` sets it going,
 // and `hear` tells it how a child ended. Either one returns an outcome if the span is then done.
-part proofs/outcomes
+part proofs/outcomes, proofs/deadlines
 
 import ./agenda { Agenda, Rank }
 import ./breaker { Breaker, Change, Pass }
@@ -8,6 +8,7 @@ import ./budget { Boundary }
 import ./millis { Millis }
 import ./plan { Count, Plan, Scenario, Site }
 import ./spans { Outcome, Spans, Task }
+import ./time_limits { keeps_time_limits }
 
 pub data Run {
   spans: Spans,
@@ -55,6 +56,9 @@ pub fn run(plan: Plan, scenario: Scenario, max_calls: Count? = none) -> Run {
     every span in result.spans.all { span.ending is not none }
   }
 
+  // Nobody waits past their timeout, and a service that heeds its deadline starts nothing after it.
+  claim if succeeds { keeps_time_limits(plan, result.spans.all) }
+
   breakers = plan.breakers.map(named => Breaker(named.limits))
   var simulation = Simulation {
     plan,
@@ -66,13 +70,13 @@ pub fn run(plan: Plan, scenario: Scenario, max_calls: Count? = none) -> Run {
   }
 
   for index, traffic in scenario.traffic {
-    invariant simulation.is_on_track(apart_from: none)
+    invariant simulation.is_on_track(apart_from: none) and simulation.plan == plan
 
     simulation.schedule(traffic.first_at, :arrival(index, 1))
   }
 
   while simulation.agenda.advance() is some(event) {
-    invariant simulation.is_on_track(apart_from: none)
+    invariant simulation.is_on_track(apart_from: none) and simulation.plan == plan
 
     simulation.handle(event)
   }
@@ -108,6 +112,7 @@ fn Simulation.has_heard_all(self, id: Size) -> Bool {
 }
 
 fn Simulation.handle(edit self, event: Event) {
+  proved require is_well_timed(@spans, @agenda.now, event)
   proved require @is_on_track(apart_from: event.span())
   claim if succeeds { @is_on_track(apart_from: none) }
 
@@ -128,6 +133,10 @@ fn Simulation.handle(edit self, event: Event) {
 }
 
 fn Simulation.open(edit self, parent: Size?, task: Task) {
+  proved require if parent is some(id) {
+    @may_begin_in(id) or (task is :serve(_) and @has_timer(id))
+  }
+
   proved require @is_on_track(apart_from: parent)
   claim if succeeds { @is_on_track(apart_from: none) }
 
@@ -146,6 +155,7 @@ fn Simulation.boundary(self, task: Task) -> Boundary {
 }
 
 fn Simulation.open_call(edit self, parent: Size, call: Size) {
+  proved require @may_begin_in(parent)
   proved require @is_on_track(apart_from: parent)
   claim if succeeds { @is_on_track(apart_from: none) }
 
@@ -177,6 +187,7 @@ fn Simulation.finish(edit self, first: Size, first_outcome: Outcome) {
 }
 
 fn Simulation.start(edit self, id: Size) -> Outcome? {
+  proved require is_well_timed(@spans, @agenda.now, :start(id))
   proved require @is_on_track(apart_from: id)
   claim if succeeds {
     @is_on_track(apart_from: if result is none { none } else { id })
@@ -213,6 +224,7 @@ fn Simulation.hear(edit self, id: Size, outcome: Outcome) -> Outcome? {
 // Starts what a policy wraps. If that policy is a backup, this also sets the timer for the next
 // copy.
 fn Simulation.launch(edit self, id: Size, site: Site) {
+  proved require @may_begin_in(id)
   proved require @is_on_track(apart_from: id)
   claim if succeeds { @is_on_track(apart_from: none) }
 
@@ -223,6 +235,7 @@ fn Simulation.launch(edit self, id: Size, site: Site) {
 }
 
 fn Simulation.hear_in_policy(edit self, id: Size, site: Site, outcome: Outcome) -> Outcome? {
+  proved require not @is_attempt(id)
   proved require @is_on_track(apart_from: id)
   claim if succeeds {
     @is_on_track(apart_from: if result is none { none } else { id })
@@ -284,6 +297,7 @@ fn Simulation.count_call(edit self) {
 
 // A service meets the faults that are in force as the call arrives. Their delays come first.
 fn Simulation.start_serving(edit self, id: Size, service: Size) -> Outcome? {
+  proved require not @is_attempt(id)
   proved require @is_on_track(apart_from: id)
   claim if succeeds {
     @is_on_track(apart_from: if result is none { none } else { id })
@@ -297,6 +311,7 @@ fn Simulation.start_serving(edit self, id: Size, service: Size) -> Outcome? {
 }
 
 fn Simulation.take_step(edit self, id: Size, service: Size) -> Outcome? {
+  proved require not @is_attempt(id)
   proved require @is_on_track(apart_from: id)
   claim if succeeds {
     @is_on_track(apart_from: if result is none { none } else { id })

@@ -63,6 +63,9 @@ pub fn Spans.open(
 
   claim result == old @all.size and @all == old @all + [@all[result]]
   claim @all[result].parent == parent and @is_open(result)
+  claim @all[result].task == old task and @all[result].started_at == now
+  claim @all[result].budget
+    == (if parent is some(id) { @all[id].budget } else { Budget {} }).across(boundary)
 
   (depth, inherited) = match parent {
     some(id) => (@all[id].depth + 1, @all[id].budget)

@@ -10,9 +10,11 @@ spec fn Event.span(self) -> Size? {
 
 // Cutoffs and backups don't count, since a span mustn't depend on having one.
 spec fn has_event(events: Agenda<Event>, id: Size) -> Bool {
-  events.has(:start(id))
-    or events.has(:work_done(id))
-    or any site: Site { events.has(:retry_due(id, site)) }
+  any at: Millis {
+    events.has(at, :start(id))
+      or events.has(at, :work_done(id))
+      or any site: Site { events.has(at, :retry_due(id, site)) }
+  }
 }
 
 spec fn open_children(record: Spans, id: Int) -> Int {
@@ -20,9 +22,9 @@ spec fn open_children(record: Spans, id: Int) -> Int {
 }
 
 // Each open span knows how many of its children are open, and has something to wait for. That
-// needn't be so of the one that's now being handled.
+// needn't be so of the one that's now being handled. Time limits are being kept too.
 spec fn Simulation.is_on_track(self, apart_from: Size?) -> Bool {
-  @progress.size == @spans.all.size and every id in 0..@spans.all.size {
+  @is_on_time(apart_from) and @progress.size == @spans.all.size and every id in 0..@spans.all.size {
     if @spans.all[id].ending is none {
       @progress[id].children - @progress[id].heard == open_children(@spans, id)
         and (apart_from == id or open_children(@spans, id) > 0 or has_event(@agenda, id))
@@ -34,7 +36,10 @@ spec fn Simulation.is_on_track(self, apart_from: Size?) -> Bool {
 // wait for.
 proof fn all_have_ended(simulation: Simulation, from: Size) {
   require simulation.is_on_track(apart_from: none),
-    every event: Event { not simulation.agenda.has(event) }
+    every at: Millis {
+      every event: Event { not simulation.agenda.has(at, event) }
+    }
+
   claim every id in from..simulation.spans.all.size { simulation.spans.all[id].ending is not none }
   decreases simulation.spans.all.size - from
 
