@@ -1,47 +1,103 @@
 // Whole runs of random files, against the model and against the rules in NOTES.md.
-import ./model { Model, no_limit }
+import ./model { Model, Visit, no_limit }
 import ./parser
+import ./plan { Plan }
 import ./random_plans
+import ./spans { Outcome }
+import ./ties { Ties }
 
-// The service, when it was called, when it stopped, its deadline, its work, its late work, and
-// the call and the layer to blame.
-type Row = List<Int>
+// All that the report knows of one attempt.
+data Row {
+  sent_at: Int,
+  deadline: Int,
+  ended_at: Int,
+  outcome: Outcome,
+  is_ignored: Bool,
+  blame: Site?,
+  stopped_at: Int,
+  work: Int,
+  late_work: Int,
+  is_useful: Bool,
+  overrun: Int,
+  abandoned: (Int, Size?)?,  // when, and by whom, if it hadn't stopped by then
+}
+
+fn expected_row(visit: Visit) -> Row {
+  Row {
+    sent_at: visit.from,
+    deadline: visit.deadline,
+    ended_at: visit.ended.at,
+    outcome: visit.outcome,
+    is_ignored: visit.is_ignored,
+    blame: visit.blame,
+    stopped_at: visit.until,
+    work: visit.total_work(),
+    late_work: visit.late_work(),
+    is_useful: visit.is_useful,
+    overrun: visit.overrun(),
+    abandoned: if visit.kept_running() { (visit.abandoned.at, visit.abandoned_by) } else { none },
+  }
+}
+
+fn actual_row(plan: Plan, attempt: Attempt) -> Row {
+  serving = attempt.serving else panic("a call was blocked")
+  Row {
+    sent_at: attempt.sent_at,
+    deadline: attempt.deadline else no_limit,
+    ended_at: attempt.ending.at,
+    outcome: attempt.ending.outcome,
+    is_ignored: attempt.is_ignored,
+    blame: attempt.blame,
+    stopped_at: serving.ended_at,
+    work: serving.work,
+    late_work: serving.late_work,
+    is_useful: serving.is_useful,
+    overrun: attempt.overrun(),
+    abandoned: if serving.abandoned is some(by) and by.at < serving.ended_at {
+      (Int(by.at), plan.calls[by.call].caller)
+    } else {
+      none
+    },
+  }
+}
+
+// Names each attempt by its place in the call tree, and by its marks.
+fn Audit.names(self) -> List<Text> {
+  var names = List.filled(@attempts.size, Text(""))
+  for index, request in @requests {
+    for id in request.children { names[id] = @attempts[id].name(ties.request_name(index)) }
+  }
+
+  for caller, attempt in @attempts {
+    for id in attempt.children { names[id] = @attempts[id].name(names[caller]) }
+  }
+
+  names
+}
+
+fn Attempt.name(self, caller: Str) -> Text {
+  var name = ties.call_name(caller, @call)
+  for mark in @marks {
+    if mark.role is :extra(number) { name = ties.extra_name(name, mark.site.layer, number) }
+  }
+
+  name
+}
 
 fn compare_with_model(seed: u32) {
   plan = parser.parse(random_plans.write(seed, has_breakers: false))
-  audit = Audit(simulation.run(plan, plan.scenarios[0]))
-  answers = Model { plan, scenario: plan.scenarios[0] }.requests()
-  expect audit.requests.map(one => (Int(one.ending.at), one.ending.outcome is :ok)).sorted()
-    == answers.map(one => (one.at, one.is_ok)).sorted()
+  run = simulation.run(plan, plan.scenarios[0])
+  audit = Audit(run)
+  requests = Model { plan, scenario: plan.scenarios[0], ties: Ties(run.spans.all) }.requests()
+  expect audit.requests.map(one => (Int(one.sent_at), Int(one.ending.at), one.ending.outcome))
+    == requests.map(((sent_at, answer)) => (sent_at, answer.ended.at, answer.outcome))
 
-  var expected = List<Row>(), could_be_useful = Set<Row>()
-  for visit in answers.flat_map(one => one.visits) {
-    (call, layer) = visit.blame else (no_limit, no_limit)
-    work = visit.work.sum(((from, until)) => until - from)
-    late = visit.work.sum(((from, until)) => max(until - max(from, visit.abandoned_at), 0))
-    row: Row = [visit.service, visit.from, visit.until, visit.deadline, work, late, call, layer]
-    if visit.could_be_useful { could_be_useful.add(row) }
-    expected.push(row)
-  }
+  visits = requests.flat_map(((_, answer)) => answer.visits)
+  names = audit.names()
+  expect names.sorted() == visits.map(visit => visit.name).sorted()
 
-  var actual = List<Row>()
-  for attempt in audit.attempts {
-    serving = attempt.serving else panic("a call was blocked")
-    row: Row = [
-      plan.calls[attempt.call].callee,
-      attempt.sent_at,
-      serving.ended_at,
-      attempt.deadline else no_limit,
-      serving.work,
-      serving.late_work,
-      attempt.blame?.call else no_limit,
-      attempt.blame?.layer else no_limit,
-    ]
-    if serving.is_useful { expect could_be_useful.has(row) }
-    actual.push(row)
-  }
-
-  expect actual.sorted() == expected.sorted()
+  expected = Map.of(visits, visit => (visit.name, expected_row(visit)))
+  for id, attempt in audit.attempts { expect actual_row(plan, attempt) == expected[names[id]] }
   audit.expect_one_answer_each()
 }
 

@@ -1,119 +1,168 @@
 // A plain model of the language, with no clock and no events, that shares no logic with the real
 // one. Without breakers, a call depends only on when it starts, so plain recursion works it out.
-import ./plan { Plan, Scenario }
+import ./plan { Plan, Scenario, Site }
+import ./spans { Outcome }
+import ./ties { Ties, call_name, extra_name, request_name }
 
 pub const no_limit = 1_000_000_000
 
-// One time that a service was called.
+// A time, and a place among all that happened then.
+pub data Instant { at: Int, order: Int = 0 }
+pub Instant is Ordered
+
+// One attempt, from both sides.
 pub data Visit {
-  service: Int,
+  name: Text,
+  call: Size,
   from: Int,
-  until: Int,
+  until: Int,  // when the callee stopped
   deadline: Int,
   work: List<(Int, Int)> = [],
-  could_be_useful: Bool = true,  // When backups answer at the same instant, any of them may win.
-  abandoned_at: Int = no_limit,
-  blame: (Int, Int)? = none,
+  outcome: Outcome = :ok,
+  ended: Instant = Instant { at: no_limit },  // when the caller stopped waiting
+  is_ignored: Bool = false,
+  is_useful: Bool = true,
+  abandoned: Instant = Instant { at: no_limit },
+  abandoned_by: Size? = none,  // none for the client
+  blame: Site? = none,
 }
 
-pub data Answer { at: Int, is_ok: Bool, visits: List<Visit> = [] }
+pub data Answer { ended: Instant, outcome: Outcome, visits: List<Visit> }
 
-pub data Model { plan: Plan, scenario: Scenario }
+pub data Model { plan: Plan, scenario: Scenario, ties: Ties }
 
-type Limits { deadline: Int = no_limit, patience: Int = no_limit }
+// What's handed down to a call.
+type Context { name: Text, deadline: Int = no_limit, patience: Int = no_limit, blame: Site? = none }
 
-pub fn Model.requests(self) -> List<Answer> {
-  var answers = List<Answer>()
+// Returns when each request was sent, and its answer, in the order that they arrive.
+pub fn Model.requests(self) -> List<(Int, Answer)> {
+  var arrivals = List<(Int, Size)>(), answers = List<(Int, Answer)>()
   for traffic in @scenario.traffic {
     for number in 0..traffic.count {
-      answers.push(@call(traffic.call, traffic.first_at + number * traffic.interval, Limits {}))
+      arrivals.push((traffic.first_at + number * traffic.interval, traffic.call))
     }
+  }
+
+  for index, (at, call) in arrivals.sorted_by(arrival => arrival.0) {
+    answers.push((at, @call(call, at, Context { name: request_name(index) })))
   }
 
   answers
 }
 
-// Whatever is still running below an answer is abandoned, and nothing below a failure is useful.
-fn answer(at: Int, is_ok: Bool, take visits: List<Visit>) -> Answer {
+fn Answer.is_ok(self) -> Bool { @outcome is :ok }
+
+// The maker of `call` goes on with one of the answers. It ignores those that come later, and
+// abandons whatever is still running. Nothing below a failure or an ignored answer is useful.
+fn Model.settle(self, call: Size, taken: Answer, take others: List<Answer>) -> Answer {
+  for edit other in others {
+    if other.ended < taken.ended { continue }
+    for edit visit in other.visits { visit.is_useful = false }
+  }
+
+  caller = @plan.calls[call].caller
+  var visits = taken.visits + others.flat_map(other => other.visits)
   for edit visit in visits {
-    visit.abandoned_at = min(visit.abandoned_at, at)
-    visit.could_be_useful = visit.could_be_useful and is_ok
+    if not taken.is_ok() { visit.is_useful = false }
+    if @plan.calls[visit.call].caller == caller and taken.ended < visit.ended {
+      visit.is_ignored = true
+    }
+
+    if taken.ended < visit.abandoned {
+      visit.abandoned = taken.ended
+      visit.abandoned_by = caller
+    }
   }
 
-  Answer { at, is_ok, visits }
+  Answer { ended: taken.ended, outcome: taken.outcome, visits }
 }
 
-fn all_visits(answers: [Answer]) -> List<Visit> { answers.flat_map(each => each.visits) }
-
-fn Model.call(self, call: Int, at: Int, limits: Limits) -> Answer {
-  @through(call, @plan.calls[call].layers.size - 1, at, limits)
+// Takes the first answer that decides the matter, or else the last.
+fn Model.race(self, call: Size, take answers: List<Answer>, decides: fn(Answer) -> Bool) -> Answer {
+  answers.sort_by(one => one.ended)
+  taken = answers.remove(answers.find_where(decides) else (answers.size - 1))
+  @settle(call, taken, answers)
 }
 
-fn Model.extra(self, call: Int, layer: Int, at: Int, limits: Limits) -> Answer {
-  var result = @through(call, layer - 1, at, limits)
-  for edit visit in result.visits { visit.blame = visit.blame else (call, layer) }
-  result
+fn Model.call(self, call: Size, at: Int, context: Context) -> Answer {
+  outermost = @plan.calls[call].layers.size - 1
+  @through(call, outermost, at, Context { ..context, name: call_name(context.name, call) })
 }
 
-fn Model.through(self, call: Int, layer: Int, at: Int, limits: Limits) -> Answer {
-  if layer < 0 {
-    served = @serve(@plan.calls[call].callee, at, limits.deadline)
-    is_in_time = served.at <= limits.patience
-    return answer(min(served.at, limits.patience), served.is_ok and is_in_time, served.visits)
-  }
+fn Context.extra(self, call: Size, layer: Size, number: Int) -> Context {
+  Context { ..self, name: extra_name(@name, layer, number), blame: Site { call, layer } }
+}
+
+fn Model.through(self, call: Size, layer: Int, at: Int, context: Context) -> Answer {
+  if layer < 0 { return @attempt(call, at, context) }
 
   match @plan.calls[call].layers[layer].policy {
-    :timeout(limit) => @through(call, layer - 1, at, Limits {
-      deadline: min(limits.deadline, at + limit),
-      patience: min(limits.patience, at + limit),
+    :timeout(limit) => @through(call, layer - 1, at, Context {
+      ..context,
+      deadline: min(context.deadline, at + limit),
+      patience: min(context.patience, at + limit),
     })
     :retry(retry) => {
-      var last = @through(call, layer - 1, at, limits), visits = copy last.visits
-      for number in 0..retry.limit {
-        next = last.at + retry.backoff * (if retry.doubles { 1 << number } else { 1 })
-        if last.is_ok or next >= limits.patience { break }
-        last = @extra(call, layer, next, limits)
-        visits.extend(last.visits)
+      var last = @through(call, layer - 1, at, context), earlier = List<Answer>()
+      for number in 1..=retry.limit {
+        next = last.ended.at + retry.backoff * (if retry.doubles { 1 << (number - 1) } else { 1 })
+        if last.is_ok() or next >= context.patience { break }
+        earlier.push(last)
+        last = @through(call, layer - 1, next, context.extra(call, layer, number))
       }
 
-      answer(last.at, last.is_ok, visits)
+      @settle(call, last, earlier)
     }
     :backup(backup) => {
-      var copies: List<Answer> = [@through(call, layer - 1, at, limits)]
+      var copies: List<Answer> = [@through(call, layer - 1, at, context)]
       for number in 1..=backup.limit {
         next = at + number * backup.delay
-        is_over =
-          copies.any(one => one.is_ok and one.at <= next) or copies.all(one => one.at <= next)
-        if is_over or next >= limits.patience { break }
-        copies.push(@extra(call, layer, next, limits))
+        is_over = copies.any(one => one.is_ok() and one.ended.at <= next)
+          or copies.all(one => one.ended.at <= next)
+        if is_over or next >= context.patience { break }
+        copies.push(@through(call, layer - 1, next, context.extra(call, layer, number)))
       }
 
-      copies.sort_by(one => if one.is_ok { (0, one.at) } else { (1, -one.at) })
-      tied = copies.count(one => one.is_ok and one.at == copies[0].at)
-      losers = answer(copies[0].at, false, all_visits(copies[tied..]))
-      answer(copies[0].at, copies[0].is_ok, all_visits(copies[..tied]) + losers.visits)
+      @race(call, copies, one => one.is_ok())
     }
     :breaker(_) => panic("the model has no breakers")
   }
 }
 
-fn Model.serve(self, service: Int, from: Int, deadline: Int) -> Answer {
-  patience = if @plan.services[service].heeds_deadline { deadline } else { no_limit }
-  var own = Visit { service, from, until: from, deadline }, visits = List<Visit>()
-  if from >= patience { return answer(from, false, [own]) }
+fn Model.attempt(self, call: Size, at: Int, context: Context) -> Answer {
+  var own = context.visit(call, at), below = List<Visit>()
+  reply = @serve(edit own, edit below)
+  own.outcome = if own.until <= context.patience { reply } else { :timed_out }
+  own.ended = @ending(own.name, min(own.until, context.patience))
+  @settle(call, Answer { ended: own.ended, outcome: own.outcome, visits: below + [own] }, [])
+}
 
-  var is_ok = true
-  for fault in @scenario.faults {
-    if fault.service != service or not fault.from <= from < (fault.until else no_limit) { continue }
-    match fault.effect {
-      :slow(delay) => own.add_work(delay)
-      :down => is_ok = false
-    }
+fn Context.visit(self, call: Size, at: Int) -> Visit {
+  Visit { name: @name, call, from: at, until: at, deadline: @deadline, blame: @blame }
+}
+
+fn Model.ending(self, name: Str, at: Int) -> Instant {
+  Instant { at, order: @ties.endings.get(name) else panic("the run has no {name}") }
+}
+
+// Works out the callee's side of `own`, and adds the calls that it makes to `below`.
+fn Model.serve(self, edit own: Visit, edit below: List<Visit>) -> Outcome {
+  service = @plan.calls[own.call].callee
+  patience = if @plan.services[service].heeds_deadline { own.deadline } else { no_limit }
+  if own.from >= patience { return :timed_out }
+
+  faults = @scenario.faults.filter(
+    fault => fault.service == service and fault.from <= own.from < (fault.until else no_limit)
+  )
+  for fault in faults {
+    if fault.effect is :slow(delay) { own.add_work(delay) }
   }
 
+  if faults.any(fault => fault.effect is :down) { return :down }
+
+  context = Context { name: own.name, deadline: own.deadline, patience, blame: own.blame }
   for step in @plan.services[service].steps {
-    if own.until >= patience { is_ok = false }
-    if not is_ok { break }
+    if own.until >= patience { return :timed_out }
     calls: List<Size> = match step {
       :work(duration) => {
         own.add_work(duration)
@@ -123,18 +172,30 @@ fn Model.serve(self, service: Int, from: Int, deadline: Int) -> Answer {
       :parallel(several) => several
     }
 
-    answers = calls
-      .map(call => @call(call, own.until, Limits { deadline, patience }))
-      .sorted_by(one => if one.is_ok { (1, -one.at) } else { (0, one.at) })
-    own.until = answers[0].at
-    is_ok = answers[0].is_ok
-    visits.append(all_visits(answers))
+    answers = calls.map(call => @call(call, own.until, context))
+    answer = @race(calls[0], answers, one => not one.is_ok())
+    own.until = answer.ended.at
+    below.extend(answer.visits)
+    if not answer.is_ok() {
+      return if own.until >= patience { :timed_out } else { :failed }
+    }
   }
 
-  answer(own.until, is_ok, visits + [own])
+  :ok
 }
 
 fn Visit.add_work(edit self, duration: Int) {
   @work.push((@until, @until + duration))
   @until += duration
 }
+
+pub fn Visit.total_work(self) -> Int { @work.sum(((from, until)) => until - from) }
+
+pub fn Visit.late_work(self) -> Int { @work.sum(((from, until)) => @unwanted(from, until)) }
+
+pub fn Visit.overrun(self) -> Int { @unwanted(@from, @until) }
+
+fn Visit.unwanted(self, from: Int, until: Int) -> Int { max(until - max(from, @abandoned.at), 0) }
+
+// Returns whether it was still going when a caller above it gave up, or began later.
+pub fn Visit.kept_running(self) -> Bool { @until > @abandoned.at }

@@ -1,0 +1,45 @@
+// The rules don't say which of two concurrent calls goes first at the same instant. So the model
+// asks how a run settled that. It takes no time and no outcome from here.
+import ./spans { Span }
+
+// Orders the endings of attempts, by the names that the model gives them.
+pub data Ties { endings: Map<Text, Int> = Map() }
+
+pub fn request_name(index: Int) -> Text { "request {index + 1}" }
+
+pub fn call_name(caller: Str, call: Int) -> Text { "{caller} > call {call}" }
+
+pub fn extra_name(first: Str, layer: Int, number: Int) -> Text {
+  "{first}, layer {layer} #{number}"
+}
+
+pub fn Ties.new(spans: [Span]) -> Ties {
+  var ties = Ties {}
+  for id, name in names(spans) {
+    if spans[id].task is :attempt(_) { ties.endings[name] = spans[id].end().order }
+  }
+
+  ties
+}
+
+fn names(spans: [Span]) -> List<Text> {
+  var all = List<Text>(), child_counts = Map<Size?, Int>()
+  for span in spans {
+    number = child_counts.get(span.parent) else 0
+    child_counts[span.parent] = number + 1
+    parent = span.parent else {
+      all.push(request_name(number))
+      continue
+    }
+
+    all.push(match (spans[parent].task, span.task) {
+      (:policy(site), _) if number > 0 => extra_name(all[parent], site.layer, number)
+      (:policy(_), _) => all[parent]
+      (_, :policy(site)) => call_name(all[parent], site.call)
+      (_, :attempt(call)) => call_name(all[parent], call)
+      else => all[parent]
+    })
+  }
+
+  all
+}
