@@ -168,6 +168,9 @@ fn Serving.time_unwanted(self, from: Millis, until: Millis) -> Millis {
   if until <= abandoned.at { 0 } else { until - max(from, abandoned.at) }
 }
 
+// Returns whether the callee was still going when it was abandoned, or began later.
+pub fn Serving.kept_running(self) -> Bool { @abandoned is some(by) and by.at < @ended_at }
+
 // Returns how long the callee kept running with nobody to use its answer.
 pub fn Attempt.overrun(self) -> Millis {
   serving = @serving else return 0

@@ -30,15 +30,14 @@ pub fn Totals.new(plan: Plan, audit: Audit) -> Totals {
       continue
     }
 
-    kept_running = attempt.overrun() > 0
     totals.quiet_at = max(totals.quiet_at, serving.ended_at)
-    totals.all.add(serving, kept_running)
+    totals.all.add(serving)
     edit service = totals.by_service.get_or_insert(plan.calls[attempt.call].callee, Load {})
-    service.add(serving, kept_running)
+    service.add(serving)
 
     site = attempt.blame else continue
     edit extras = totals.by_policy.get_or_insert(site, Extras {})
-    extras.load.add(serving, kept_running)
+    extras.load.add(serving)
     if site.call == attempt.call { extras.attempts += 1 }
   }
 
@@ -47,9 +46,9 @@ pub fn Totals.new(plan: Plan, audit: Audit) -> Totals {
 
 pub fn Totals.extra_calls(self) -> Int { @by_policy.values().sum(extras => extras.load.calls) }
 
-fn Load.add(edit self, serving: Serving, kept_running: Bool) {
+fn Load.add(edit self, serving: Serving) {
   @calls += 1
-  if kept_running { @kept_running += 1 }
+  if serving.kept_running() { @kept_running += 1 }
   @work = millis.add(@work, serving.work)
   @late = millis.add(@late, serving.late_work)
   if not serving.is_useful { @wasted = millis.add(@wasted, serving.work) }

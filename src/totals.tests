@@ -1,0 +1,57 @@
+import ./model { Model, Visit }
+import ./parser
+import ./random_plans
+import ./simulation
+import ./ties { Ties }
+
+fn load_of(visits: [Visit]) -> Load {
+  Load {
+    calls: visits.size,
+    kept_running: visits.count(visit => visit.kept_running()),
+    work: visits.sum(visit => visit.total_work()),
+    wasted: visits.sum(visit => if visit.is_useful { 0 } else { visit.total_work() }),
+    late: visits.sum(visit => visit.late_work()),
+  }
+}
+
+fn expected_totals(plan: Plan, sent: [Visit]) -> Totals {
+  var totals = Totals { all: load_of(sent), quiet_at: sent.map(visit => visit.until).max() else 0 }
+  for service, visits in sent.group_by(visit => plan.calls[visit.call].callee) {
+    totals.by_service[service] = load_of(visits)
+  }
+
+  for blame, visits in sent.group_by(visit => visit.blame) {
+    site = blame else continue
+    attempts = visits.count(visit => visit.call == site.call)
+    totals.by_policy[site] = Extras { attempts, load: load_of(visits) }
+  }
+
+  totals
+}
+
+// Returns a file's totals, once they've been compared with the model's.
+fn checked_totals(text: Str) -> Totals {
+  plan = parser.parse(text)
+  run = simulation.run(plan, plan.scenarios[0])
+  requests = Model { plan, scenario: plan.scenarios[0], ties: Ties(run.spans.all) }.requests()
+  visits = requests.flat_map(((_, answer)) => answer.visits)
+
+  totals = Totals(plan, Audit(run))
+  expect totals == expected_totals(plan, visits)
+  expect totals.extra_calls() == visits.count(visit => visit.blame is not none)
+  totals
+}
+
+test "the totals match the model's" (seed: u32) {
+  all = checked_totals(random_plans.write(seed, has_breakers: false)).all
+  expect all.late <= all.wasted <= all.work
+}
+
+test "a call that's sent after a caller gave up kept running, even if it took no time" {
+  totals = checked_totals("""
+    service web ignores deadlines \{ work 50ms  call db }
+    service db \{ work 10ms }
+    scenario s \{ request web | timeout 20ms }
+    """)
+  expect totals.all.kept_running == 2
+}
