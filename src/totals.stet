@@ -23,6 +23,18 @@ pub data Totals {
 }
 
 pub fn Totals.new(plan: Plan, audit: Audit) -> Totals {
+  // Every call and all of its work is counted once, and so is each extra call.
+  claim if succeeds {
+    result.all.calls == audit.attempts.count(attempt => attempt.serving is not none)
+      and result.all.calls + result.blocked == audit.attempts.size
+      and result.all.work == audit.attempts.sum(attempt => attempt.serving?.work else 0)
+      and result.by_service.values().sum(load => load.calls) == result.all.calls
+      and result.by_service.values().sum(load => load.work) == result.all.work
+      and result.by_policy.values().sum(extras => extras.load.calls) == audit.attempts.count(
+        attempt => attempt.serving is not none and attempt.blame is not none
+      )
+  }
+
   var totals = Totals {}
   for attempt in audit.attempts {
     serving = attempt.serving else {
