@@ -1,10 +1,11 @@
 // Whole runs of random files, against the model and against the rules in NOTES.md.
 import ./model { Model, Visit, no_limit }
 import ./parser
+import ./plain_breaker { Passage }
 import ./plan { Plan }
 import ./random_plans
 import ./spans { Outcome }
-import ./ties { Ties }
+import ./ties { Instant, Ties }
 
 // All that the report knows of one attempt.
 data Row {
@@ -141,22 +142,49 @@ test "each call has one answer and keeps to its time, whatever the policies" (se
   }
 }
 
-test "while a breaker is open, nothing gets through it but its trials" (seed: u32) {
-  plan = parser.parse(random_plans.write(seed, has_breakers: true))
+// Lists all that really got past a breaker, whatever the run says of its verdicts.
+fn passages_through(plan: Plan, spans: [Span], breaker: Size) -> List<Passage> {
+  var passages = List<Passage>()
+  for id, asked in ties.openings(spans) {
+    :policy(site) = spans[spans[id].parent else continue].task else continue
+    if plan.layer(site).policy != :breaker(breaker) { continue }
+    Ending { at, outcome, order } = spans[id].end()
+    passages.push(Passage { asked, answered: Instant { at, order }, is_ok: outcome is :ok })
+  }
+
+  passages
+}
+
+// When a breaker should be open is worked out from how the calls through it ended.
+fn expect_only_trials(text: Str) {
+  plan = parser.parse(text)
   run = simulation.run(plan, plan.scenarios[0])
   for id, breaker in plan.breakers {
-    passed_at = run.spans.all.filter_map(span => {
-      :policy(site) = run.spans.all[try span.parent].task else return none
-      if plan.layer(site).policy == :breaker(id) { span.started_at } else { none }
-    })
-
-    changes = run.changes.filter(change => change.breaker == id)
-    for index, opening in changes {
-      if opening.change is :closed { continue }
-      until = changes.get(index + 1)?.at else no_limit
-      trials = passed_at.filter(at => opening.at < at < until)
+    passages = passages_through(plan, run.spans.all, id)
+    changes = plain_breaker.replay(breaker.limits, passages).changes
+    for index, (opened, change) in changes {
+      if change is :closed { continue }
+      until = changes.get(index + 1).map(next => next.0) else Instant { at: no_limit }
+      trials = passages.filter(passage => opened < passage.asked < until)
       expect trials.size <= breaker.limits.trials
-      expect trials.all(at => at >= opening.at + breaker.limits.cooldown)
+      expect trials.all(trial => trial.asked.at >= opened.at + breaker.limits.cooldown)
     }
   }
+}
+
+test "while a breaker is open, nothing gets through it but its trials" (seed: u32) {
+  expect_only_trials(random_plans.write(seed, has_breakers: true))
+}
+
+// Each trial is sent, fails and is retried at the instant that the breaker opens again.
+const instant_trials = """
+  breaker fuse \{ failures 1 cooldown 10ms trials 2 }
+  policy careful = breaker fuse | retry 3
+  service web \{ parallel \{ call db | careful  call db | careful  call db | careful } }
+  service db \{}
+  scenario s \{ request web times 8 every 5ms  down db until 25ms }
+  """
+
+test "only trials get through a breaker at the instant that it changes" {
+  expect_only_trials(instant_trials)
 }

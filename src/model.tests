@@ -2,13 +2,9 @@
 // one. Without breakers, a call depends only on when it starts, so plain recursion works it out.
 import ./plan { Plan, Scenario, Site }
 import ./spans { Outcome }
-import ./ties { Ties, call_name, extra_name, request_name }
+import ./ties { Instant, Ties, call_name, extra_name, request_name }
 
 pub const no_limit = 1_000_000_000
-
-// A time, and a place among all that happened then.
-pub data Instant { at: Int, order: Int = 0 }
-pub Instant is Ordered
 
 // One attempt, from both sides.
 pub data Visit {

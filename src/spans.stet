@@ -22,7 +22,7 @@ pub type Task =
   | work(Millis)
   | parallel(calls: ParallelCalls)
 
-// `order` counts the endings before this one, so it tells apart those at the same instant.
+// `order` counts the openings and endings before this one, so it places it within its instant.
 pub data Ending { at: Millis, outcome: Outcome, order: Int }
 
 pub data Span {
@@ -94,7 +94,7 @@ pub fn Spans.end(edit self, id: Size, outcome: Outcome, now: Millis) -> Size? {
   }
 
   if not @is_open(id) { return none }
-  @all[id].ending = Ending { at: now, outcome, order: @ended }
+  @all[id].ending = Ending { at: now, outcome, order: @all.size + @ended }
   @ended += 1
   parent = try @all[id].parent
   if @is_open(parent) { parent } else { none }

@@ -2,6 +2,10 @@
 // asks how a run settled that. It takes no time and no outcome from here.
 import ./spans { Span }
 
+// A time, and a place among all that happened then.
+pub data Instant { at: Int, order: Int = 0 }
+pub Instant is Ordered
+
 // Orders the endings of attempts, by the names that the model gives them.
 pub data Ties { endings: Map<Text, Int> = Map() }
 
@@ -20,6 +24,17 @@ pub fn Ties.new(spans: [Span]) -> Ties {
   }
 
   ties
+}
+
+// Spans open in the order of their ids, and take the places that their endings leave free.
+pub fn openings(spans: [Span]) -> List<Instant> {
+  endings = Set.of(spans.map(span => span.end().order))
+  var all = List<Instant>()
+  for order in 0..2 * spans.size {
+    if not endings.has(order) { all.push(Instant { at: spans[all.size].started_at, order }) }
+  }
+
+  all
 }
 
 fn names(spans: [Span]) -> List<Text> {
