@@ -5,7 +5,7 @@ import ./plain_breaker { Passage }
 import ./plan { Plan }
 import ./random_plans
 import ./spans { Outcome }
-import ./ties { Instant, Ties }
+import ./ties { Instant }
 
 // All that the report knows of one attempt.
 data Row {
@@ -15,6 +15,11 @@ data Row {
   outcome: Outcome,
   is_ignored: Bool,
   blame: Site?,
+  trial_layers: List<Size>,
+  callee: Callee?,
+}
+
+data Callee {
   stopped_at: Int,
   work: Int,
   late_work: Int,
@@ -31,6 +36,13 @@ fn expected_row(visit: Visit) -> Row {
     outcome: visit.outcome,
     is_ignored: visit.is_ignored,
     blame: visit.blame,
+    trial_layers: visit.trial_layers,
+    callee: if visit.was_sent() { expected_callee(visit) } else { none },
+  }
+}
+
+fn expected_callee(visit: Visit) -> Callee {
+  Callee {
     stopped_at: visit.until,
     work: visit.total_work(),
     late_work: visit.late_work(),
@@ -41,7 +53,6 @@ fn expected_row(visit: Visit) -> Row {
 }
 
 fn actual_row(plan: Plan, attempt: Attempt) -> Row {
-  serving = attempt.serving else panic("a call was blocked")
   Row {
     sent_at: attempt.sent_at,
     deadline: attempt.deadline else no_limit,
@@ -49,6 +60,14 @@ fn actual_row(plan: Plan, attempt: Attempt) -> Row {
     outcome: attempt.ending.outcome,
     is_ignored: attempt.is_ignored,
     blame: attempt.blame,
+    trial_layers: attempt.marks.filter(mark => mark.role is :trial).map(mark => mark.site.layer),
+    callee: actual_callee(plan, attempt),
+  }
+}
+
+fn actual_callee(plan: Plan, attempt: Attempt) -> Callee? {
+  serving = try attempt.serving
+  Callee {
     stopped_at: serving.ended_at,
     work: serving.work,
     late_work: serving.late_work,
@@ -85,11 +104,12 @@ fn Attempt.name(self, caller: Str) -> Text {
   name
 }
 
-fn compare_with_model(seed: u32) {
-  plan = parser.parse(random_plans.write(seed, has_breakers: false))
+fn compare_with_model(text: Str) {
+  plan = parser.parse(text)
   run = simulation.run(plan, plan.scenarios[0])
   audit = Audit(run)
-  requests = Model { plan, scenario: plan.scenarios[0], ties: Ties(run.spans.all) }.requests()
+  model = Model(plan, plan.scenarios[0], run)
+  requests = model.requests()
   expect audit.requests.map(one => (Int(one.sent_at), Int(one.ending.at), one.ending.outcome))
     == requests.map(((sent_at, answer)) => (sent_at, answer.ended.at, answer.outcome))
 
@@ -99,6 +119,14 @@ fn compare_with_model(seed: u32) {
 
   expected = Map.of(visits, visit => (visit.name, expected_row(visit)))
   for id, attempt in audit.attempts { expect actual_row(plan, attempt) == expected[names[id]] }
+
+  for breaker in 0..plan.breakers.size {
+    changes = run.changes.filter(one => one.breaker == breaker)
+    expect changes.map(one => (Int(one.at), one.change))
+      == model.checked_history(breaker, visits).changes
+        .map(((instant, change)) => (instant.at, change))
+  }
+
   audit.expect_one_answer_each()
 }
 
@@ -120,9 +148,13 @@ fn Audit.expect_one_answer_each(self) {
   }
 }
 
-test "a run matches the model" (seed: u32) { compare_with_model(seed) }
+test "a run matches the model" (seed: u32) {
+  for has_breakers in [false, true] { compare_with_model(random_plans.write(seed, has_breakers)) }
+}
 
-test "a run in which backups tie matches the model" { compare_with_model(1736) }
+test "a run in which backups tie matches the model" {
+  compare_with_model(random_plans.write(1736, has_breakers: false))
+}
 
 test "each call has one answer and keeps to its time, whatever the policies" (seed: u32) {
   plan = parser.parse(random_plans.write(seed, has_breakers: true))
@@ -187,4 +219,5 @@ const instant_trials = """
 
 test "only trials get through a breaker at the instant that it changes" {
   expect_only_trials(instant_trials)
+  compare_with_model(instant_trials)
 }

@@ -1,6 +1,10 @@
 // A plain model of the language, with no clock and no events, that shares no logic with the real
-// one. Without breakers, a call depends only on when it starts, so plain recursion works it out.
+// one. A call depends only on when it starts and on its breakers' verdicts, so plain recursion
+// works it out. The model supposes that a run's verdicts were right, and then plays its own calls
+// through plain breakers. If any verdict was wrong, those will disagree with the first such.
+import ./plain_breaker { History, Passage }
 import ./plan { Plan, Scenario, Site }
+import ./simulation { Run, Verdict }
 import ./spans { Outcome }
 import ./ties { Instant, Ties, call_name, extra_name, request_name }
 
@@ -21,14 +25,38 @@ pub data Visit {
   abandoned: Instant = Instant { at: no_limit },
   abandoned_by: Size? = none,  // none for the client
   blame: Site? = none,
+  trial_layers: List<Size> = [],  // from the outermost in
+  gates: List<Gate> = [],         // those that took its answer, from the innermost out
 }
+
+// One time that a breaker was asked.
+pub data Gate { breaker: Size, passage: Passage, supposed: Verdict? }
 
 pub data Answer { ended: Instant, outcome: Outcome, visits: List<Visit> }
 
-pub data Model { plan: Plan, scenario: Scenario, ties: Ties }
+pub type Model { plan: Plan, scenario: Scenario, ties: Ties, supposed: Map<(Text, Int), Verdict> }
 
 // What's handed down to a call.
 type Context { name: Text, deadline: Int = no_limit, patience: Int = no_limit, blame: Site? = none }
+
+pub fn Model.new(plan: Plan, scenario: Scenario, run: Run) -> Model {
+  var supposed = Map<(Text, Int), Verdict>()
+  for id, name in ties.names(run.spans.all) {
+    if run.spans.all[id].task is :policy(site) and run.verdicts.get(id) is some(verdict) {
+      supposed[(name, site.layer)] = verdict
+    }
+  }
+
+  Model { plan, scenario, ties: Ties(run.spans.all), supposed }
+}
+
+// Returns what a plain breaker makes of those visits, and expects that to be what was supposed.
+pub fn Model.checked_history(self, breaker: Size, visits: [Visit]) -> History {
+  gates = visits.flat_map(visit => visit.gates).filter(gate => gate.breaker == breaker)
+  history = plain_breaker.replay(@plan.breakers[breaker].limits, gates.map(gate => gate.passage))
+  expect gates.map(gate => gate.supposed) == history.verdicts
+  history
+}
 
 // Returns when each request was sent, and its answer, in the order that they arrive.
 pub fn Model.requests(self) -> List<(Int, Answer)> {
@@ -121,8 +149,34 @@ fn Model.through(self, call: Size, layer: Int, at: Int, context: Context) -> Ans
 
       @race(call, copies, one => one.is_ok())
     }
-    :breaker(_) => panic("the model has no breakers")
+    :breaker(breaker) => @through_breaker(breaker, Site { call, layer }, at, context)
   }
+}
+
+fn Model.through_breaker(self, breaker: Size, site: Site, at: Int, context: Context) -> Answer {
+  key = (context.name, Int(site.layer))
+  supposed = @supposed.get(key)
+  var answer = if supposed == :blocked {
+    @block(site.call, at, context)
+  } else {
+    @through(site.call, site.layer - 1, at, context)
+  }
+
+  asked = Instant { at, order: @ties.asks.get(key) else panic("the run has no {context.name}") }
+  passage = Passage { asked, answered: answer.ended, is_ok: answer.is_ok() }
+  for edit visit in answer.visits {
+    if visit.call != site.call { continue }
+    if supposed == :trial { visit.trial_layers.insert(0, site.layer) }
+    if visit.ended == answer.ended { visit.gates.push(Gate { breaker, passage, supposed }) }
+  }
+
+  answer
+}
+
+fn Model.block(self, call: Size, at: Int, context: Context) -> Answer {
+  ended = @ending(context.name, at)
+  visit = Visit { ..context.visit(call, at), outcome: :blocked, ended }
+  Answer { ended, outcome: :blocked, visits: [visit] }
 }
 
 fn Model.attempt(self, call: Size, at: Int, context: Context) -> Answer {
@@ -184,6 +238,8 @@ fn Visit.add_work(edit self, duration: Int) {
   @work.push((@until, @until + duration))
   @until += duration
 }
+
+pub fn Visit.was_sent(self) -> Bool { @outcome is not :blocked }
 
 pub fn Visit.total_work(self) -> Int { @work.sum(((from, until)) => until - from) }
 

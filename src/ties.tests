@@ -6,8 +6,9 @@ import ./spans { Span }
 pub data Instant { at: Int, order: Int = 0 }
 pub Instant is Ordered
 
-// Orders the endings of attempts, by the names that the model gives them.
-pub data Ties { endings: Map<Text, Int> = Map() }
+// Orders the endings of attempts, and the times that a call asks the breaker in one of its layers.
+// Both go by the names that the model gives them.
+pub data Ties { endings: Map<Text, Int> = Map(), asks: Map<(Text, Int), Int> = Map() }
 
 pub fn request_name(index: Int) -> Text { "request {index + 1}" }
 
@@ -18,9 +19,17 @@ pub fn extra_name(first: Str, layer: Int, number: Int) -> Text {
 }
 
 pub fn Ties.new(spans: [Span]) -> Ties {
+  (name_of, opened) = (names(spans), openings(spans))
   var ties = Ties {}
-  for id, name in names(spans) {
-    if spans[id].task is :attempt(_) { ties.endings[name] = spans[id].end().order }
+  for id, span in spans {
+    // A span shares its name with those that it's wrapped in, so the innermost is kept.
+    if span.task is :attempt(_) | :policy(_) { ties.endings[name_of[id]] = span.end().order }
+
+    // A breaker that's asked ends the call at once, or else opens what it wraps.
+    if span.task is :policy(site) { ties.asks[(name_of[id], site.layer)] = span.end().order }
+    if span.parent is some(parent) and spans[parent].task is :policy(site) {
+      ties.asks[(name_of[parent], site.layer)] = opened[id].order
+    }
   }
 
   ties
@@ -37,7 +46,7 @@ pub fn openings(spans: [Span]) -> List<Instant> {
   all
 }
 
-fn names(spans: [Span]) -> List<Text> {
+pub fn names(spans: [Span]) -> List<Text> {
   var all = List<Text>(), child_counts = Map<Size?, Int>()
   for span in spans {
     number = child_counts.get(span.parent) else 0

@@ -2,7 +2,6 @@ import ./model { Model, Visit }
 import ./parser
 import ./random_plans
 import ./simulation
-import ./ties { Ties }
 
 fn load_of(visits: [Visit]) -> Load {
   Load {
@@ -33,17 +32,18 @@ fn expected_totals(plan: Plan, sent: [Visit]) -> Totals {
 fn checked_totals(text: Str) -> Totals {
   plan = parser.parse(text)
   run = simulation.run(plan, plan.scenarios[0])
-  requests = Model { plan, scenario: plan.scenarios[0], ties: Ties(run.spans.all) }.requests()
+  requests = Model(plan, plan.scenarios[0], run).requests()
   visits = requests.flat_map(((_, answer)) => answer.visits)
+  sent = visits.filter(visit => visit.was_sent())
 
   totals = Totals(plan, Audit(run))
-  expect totals == expected_totals(plan, visits)
-  expect totals.extra_calls() == visits.count(visit => visit.blame is not none)
+  expect totals == Totals { ..expected_totals(plan, sent), blocked: visits.size - sent.size }
+  expect totals.extra_calls() == sent.count(visit => visit.blame is not none)
   totals
 }
 
-test "the totals match the model's" (seed: u32) {
-  all = checked_totals(random_plans.write(seed, has_breakers: false)).all
+test "the totals match the model's" (seed: u32, has_breakers: Bool) {
+  all = checked_totals(random_plans.write(seed, has_breakers)).all
   expect all.late <= all.wasted <= all.work
 }
 
