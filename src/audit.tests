@@ -149,7 +149,7 @@ fn Audit.expect_one_answer_each(self) {
 }
 
 test "a run matches the model" (seed: u32) {
-  for has_breakers in [false, true] { compare_with_model(random_plans.write(seed, has_breakers)) }
+  for text in random_plans.write_all(seed) { compare_with_model(text) }
 }
 
 test "a run in which backups tie matches the model" {
@@ -205,7 +205,7 @@ fn expect_only_trials(text: Str) {
 }
 
 test "while a breaker is open, nothing gets through it but its trials" (seed: u32) {
-  expect_only_trials(random_plans.write(seed, has_breakers: true))
+  for text in random_plans.write_all(seed) { expect_only_trials(text) }
 }
 
 // Each trial is sent, fails and is retried at the instant that the breaker opens again.

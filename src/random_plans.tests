@@ -41,6 +41,51 @@ pub fn write(seed: u32, has_breakers: Bool) -> Text {
   text + "}"
 }
 
+// A shallow file, which can afford larger counts, and enough traffic to work its breaker hard.
+pub fn write_busy(seed: u32) -> Text {
+  var rng = random.new(seed)
+  var text = "breaker b \{ failures {rng.between(1, 4)} cooldown {time(edit rng, 1, 4)}"
+  text += " trials {rng.between(1, 4)} }\nservice web \{ parallel \{\n"
+  for _ in 0..rng.between(1, 4) { text += "call db{busy_policies(edit rng)}\n" }
+  text += "} }\nservice db \{\n"
+  for _ in 0..rng.below(3) { text += "work {time(edit rng, 0, 2)}\n" }
+
+  text += "}\nscenario busy \{\n"
+  for service in ["web", "db"] {
+    text += "request {service} times {rng.between(1, 10)} every {time(edit rng, 0, 4)}"
+    text += "{busy_policies(edit rng)}\n"
+  }
+
+  for _ in 0..rng.below(5) {
+    text += if rng.chance(0.5) { "down db" } else { "slow db by {time(edit rng, 0, 8)}" }
+    from = 5 * rng.below(20)
+    text += " from {from}ms\n"
+    if rng.chance(0.9) { text += "until {from + rng.between(1, 30)}ms\n" }
+  }
+
+  text + "}"
+}
+
+fn busy_policies(edit rng: Rng) -> Text {
+  var text = ""
+  for _ in 0..rng.below(3) {
+    text += match rng.below(6) {
+      0 => " | timeout {time(edit rng, 1, 8)}"
+      1 => " | retry {rng.between(1, 4)} backoff {time(edit rng, 0, 2)}"
+      2 => " | retry {rng.between(1, 4)} backoff {time(edit rng, 0, 2)} doubling"
+      3 => " | backup {rng.between(1, 4)} after {time(edit rng, 0, 2)}"
+      else => " | breaker b"
+    }
+  }
+
+  text
+}
+
+// One file of each kind.
+pub fn write_all(seed: u32) -> List<Text> {
+  [write(seed, has_breakers: false), write(seed, has_breakers: true), write_busy(seed)]
+}
+
 fn step(edit rng: Rng, caller: Int, has_breakers: Bool) -> Text {
   if caller == service_count - 1 or rng.chance(0.3) { return "work {time(edit rng, 0, 4)}" }
   first = call(edit rng, caller, has_breakers)

@@ -42,9 +42,11 @@ fn checked_totals(text: Str) -> Totals {
   totals
 }
 
-test "the totals match the model's" (seed: u32, has_breakers: Bool) {
-  all = checked_totals(random_plans.write(seed, has_breakers)).all
-  expect all.late <= all.wasted <= all.work
+test "the totals match the model's" (seed: u32) {
+  for text in random_plans.write_all(seed) {
+    all = checked_totals(text).all
+    expect all.late <= all.wasted <= all.work
+  }
 }
 
 test "a call that's sent after a caller gave up kept running, even if it took no time" {
