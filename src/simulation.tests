@@ -1,4 +1,6 @@
 import ./parser
+import ./random_plans
+import ./ties { Instant }
 
 // Runs `script` as a scenario, and describes each span that `name` gives a name to.
 fn describe(services: Str, script: Str, name: fn(Plan, Task) -> Text?) -> List<Text> {
@@ -56,6 +58,11 @@ test "a timeout ends the wait, but not the work that has begun" {
 test "an answer at the very deadline counts" {
   expect requests(shop, "request web | timeout 16ms") == ["web 0-16 ok"]
   expect requests(shop, "request web | timeout 15ms") == ["web 0-15 timed out"]
+}
+
+test "a service that hears of an outage at its very deadline has timed out" {
+  expect served(shop, "request web | timeout 15ms  slow db by 10ms  down db")
+    == ["web 0-15 timed out", "db 5-15 down"]
 }
 
 test "a longer timeout can't stretch an inherited deadline, but a shorter one shortens it" {
@@ -149,4 +156,26 @@ test "of many requests at once, only one is the trial" {
 test "a breaker inside a retry sees each attempt, and one outside sees one outcome" {
   expect served(fuse + shop, "request db | breaker fuse | retry 9  down db").size == 2
   expect served(fuse + shop, "request db | retry 9 | breaker fuse  down db").size == 10
+}
+
+// The model takes the order within an instant from the run, so it can't check this.
+test "a new request arrives after all else at its instant" (seed: u32) {
+  for text in random_plans.write_all(seed) {
+    plan = parser.parse(text)
+    all = run(plan, plan.scenarios[0]).spans.all
+
+    // Each opening and ending, with the span of the request that it's part of.
+    var roots = List<Int>(), events = List<(Instant, Int)>()
+    for id, opened in ties.openings(all) {
+      roots.push(if all[id].parent is some(parent) { roots[parent] } else { id })
+      events.push((opened, roots[id]))
+      events.push((Instant { at: all[id].end().at, order: all[id].end().order }, roots[id]))
+    }
+
+    var newest = 0
+    for (instant, request) in events.sorted() {
+      newest = max(newest, request)
+      expect request == newest or instant.at > all[newest].started_at
+    }
+  }
 }
