@@ -77,6 +77,7 @@ test "a breaker is declared once, above its use" {
   fuse = `breaker fuse { failures 3 cooldown 1s trials 2 } `
   expect parse(fuse + `service a {} scenario s { request a | breaker fuse }`).breakers[0].limits
     == Limits { failures: 3, cooldown: 1000, trials: 2 }
+  expect problem(fuse.replace("1s", "0s")) == "1:36: a cooldown has to be at least 1ms"
   expect problem(fuse + fuse) == "1:58: breaker `fuse` is declared twice"
   expect problem(`service a { call b | breaker fuse }` + fuse)
     == "1:30: there's no breaker named `fuse` above this point"

@@ -54,3 +54,30 @@ test "a breaker's changes are listed, and what it blocked isn't counted as a cal
     Of 20ms of work, 0ms was wasted.
     """
 }
+
+test "a change is listed under its own breaker" {
+  text = """
+    breaker slack \{ failures 2 cooldown 1s trials 1 }
+    breaker fuse \{ failures 1 cooldown 1s trials 1 }
+    service db \{}
+    scenario s \{ request db times 2 every 5ms | breaker fuse | breaker slack  down db }
+    """
+  expect summarized(text).starts_with("""
+    BREAKER   AT  CHANGE
+    fuse     0ms  opened after 1 failure
+    slack    5ms  opened after 2 failures
+    """)
+}
+
+test "the policy that led to the most calls is listed first" {
+  text = """
+    service web \{ parallel \{ call db  call db  call db } }
+    service db \{}
+    scenario s \{ request db | retry 2  request web | retry 1  down db }
+    """
+  expect summarized(text).starts_with("""
+    CALL               POLICY   LINE  EXTRA ATTEMPTS  LED TO  WORK
+    the client -> web  retry 1     3               1       3   0ms
+    the client -> db   retry 2     3               2       0   0ms
+    """)
+}

@@ -57,3 +57,10 @@ test "a call that's sent after a caller gave up kept running, even if it took no
     """)
   expect totals.all.kept_running == 2
 }
+
+test "a total that would overflow is a failure, though each time fits" {
+  plan =
+    parser.parse(`service a { work 5000000000000000000ms } scenario s { request a  request a }`)
+  audit = Audit(simulation.run(plan, plan.scenarios[0]))
+  expect Totals(plan, audit) fails millis.Overflow {}
+}

@@ -72,3 +72,35 @@ test "calls that are too deep are counted" {
        └─ (3 more)
     """
 }
+
+test "a call is only noted as too late if it outlasted the instant that its caller gave up" {
+  services = `service web ignores deadlines { call db call db work 1ms call db }`
+    + `service db ignores deadlines {}`
+  expect drawn(services, "request web | timeout 5ms  slow db by 5ms until 6ms") == """
+    CALL       SENT  ENDED  DEADLINE  OUTCOME    NOTES
+    request 1   0ms    5ms            timed out
+    └─ web      0ms    5ms       5ms  timed out  ran 6ms after the client gave up
+       ├─ db    0ms    5ms       5ms  ok
+       ├─ db    5ms   10ms       5ms  ok         ran 5ms after the client gave up
+       └─ db   11ms   11ms       5ms  ok         sent after the client gave up, ran 0ms
+    """
+  expect not drawn(`service db { work 5ms }`, "request db | backup 1 after 0ms").contains("gave up")
+}
+
+test "of several breakers, a note names the one that acted" {
+  services = """
+    breaker slack \{ failures 9 cooldown 1s trials 1 }
+    breaker fuse \{ failures 1 cooldown 2ms trials 1 }
+    service db \{}
+    """
+  script = "request db times 3 every 1ms | breaker slack | timeout 1s | breaker fuse  down db"
+  expect drawn(services, script) == """
+    CALL       SENT  ENDED  DEADLINE  OUTCOME  NOTES
+    request 1   0ms    0ms            down
+    └─ db       0ms    0ms   1,000ms  down
+    request 2   1ms    1ms            blocked
+    └─ db       1ms    1ms         -  blocked  breaker fuse is open
+    request 3   2ms    2ms            down
+    └─ db       2ms    2ms   1,002ms  down     trial for breaker fuse
+    """
+}

@@ -28,6 +28,9 @@ expect_text err 'no such file or folder'
 expect_exit 0 "$PROGRAM" --help
 expect_text out usage
 
+expect_exit 3 sh -c '"$PROGRAM" in > /dev/full'
+expect_text err 'the output is incomplete'
+
 # Five layers of ten attempts each. The whole tree is drawn, and it's the same both times.
 cat > storm <<'END'
 service a { call b | retry 9 }
