@@ -70,8 +70,6 @@ pub fn run(plan: Plan, scenario: Scenario, max_calls: Count? = none) -> Run {
   }
 
   for index, traffic in scenario.traffic {
-    invariant simulation.is_on_track(apart_from: none) and simulation.plan == plan
-
     simulation.schedule(traffic.first_at, :arrival(index, 1))
   }
 

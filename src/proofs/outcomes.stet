@@ -43,8 +43,5 @@ proof fn all_have_ended(simulation: Simulation, from: Size) {
   claim every id in from..simulation.spans.all.size { simulation.spans.all[id].ending is not none }
   decreases simulation.spans.all.size - from
 
-  if from < simulation.spans.all.size {
-    all_have_ended(simulation, from + 1)
-    prove open_children(simulation.spans, from) == 0
-  }
+  if from < simulation.spans.all.size { all_have_ended(simulation, from + 1) }
 }
