@@ -19,10 +19,11 @@
 - Scripted delays that overlap add up, and come before a service's first step. A service that's both slow and down fails after the delay.
 - An answer that comes exactly at the deadline counts, and one that comes exactly when a backup is due prevents that backup.
 - If two copies of a call succeed at the same instant, one wins. It's the same one in every run, but needn't be the one that was sent first.
+- Concurrent calls that reach a breaker, or end, at the same instant do so one at a time, in the same order in every run. One that was let in just before the breaker opened is still sent.
 - A new request arrives after all else at its instant. Requests at the same instant arrive in the file's order.
-- A service that heeds deadlines answers `timed out`, with no work, to a call whose deadline has already passed.
+- A service that heeds deadlines answers `timed out`, with no work, to a call whose deadline has already passed. It also answers `timed out`, and not `failed`, if one of its calls fails exactly at the deadline.
 - A breaker counts every outcome but `ok` as a failure, including a timeout that was set outside it. A retry treats `blocked` like any other failure.
 - A trial call that never times out keeps its breaker open until it ends.
 - A count is at least 1, and a timeout or a cooldown at least 1ms. A file needs a scenario, and a scenario needs a request.
 - A name begins with an ASCII letter, and goes on with those, digits, `_`, `-` and `.`. Line breaks only end comments.
-- If a time or a total would pass 2^63 - 1 ms, the scenario is an error. The reports before it are still printed, and later scenarios aren't run.
+- If a time or a total would pass 2^63 - 1 ms, the scenario is an error, even if it's the time of a retry or a backup that would have come too late to be sent. The reports before it are still printed, and later scenarios aren't run.

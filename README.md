@@ -116,11 +116,19 @@ Nothing is ever canceled. A service looks at its deadline when a call arrives an
 
 ## What's proved, and what's tested
 
-**Proved:**
-- An inherited deadline is never later than its parent's, anywhere in the record of a run.
-- A call's outcome never changes once it has one. The record passes on only that first outcome, and only to a caller that's still waiting.
-- An open breaker admits nothing during its cooldown, and then no more than its declared trials, until one of them fails or all have passed. The result of a call from before it opened doesn't affect it.
+**Proved of the record of every run that finishes:**
+- An inherited deadline is never later than its parent's.
+- Every call has exactly one outcome: none is left without one, and it never changes. The record passes on only that outcome, once, and only to a caller that's still waiting.
+- No caller waits for an attempt past a timeout around it, or past a deadline that it heeds. No attempt or step begins at that time or later.
 
-**Checked on every run:** no call is left without an outcome, no attempt is sent after a timeout or a deadline that its sender heeds, and nothing is scheduled in the past.
+That a run finishes, and that its record has the calls and the policies that the file asks for, is only tested.
 
-**Only tested:** that the simulation obeys what the record and the breakers tell it, when retries and backups are sent, the blame and the totals, the parser, and the printed report. Random files without breakers are compared, call by call, with a separate plain model. Those with breakers are checked against the three rules above.
+**Proved of the parts:**
+- A breaker opens on its declared failures in a row. It then admits nothing during its cooldown, and no more than its declared trials after that, until one of them fails or all have passed. It blocks nothing else, the result of a call from before its last change doesn't affect it, and it reports each change as what it was. That the simulation asks it, obeys it and tells it each result is only tested.
+- A retry or a backup is allowed exactly when it's within its count and can start in time, and it's due after exactly its backoff, doubled if declared, or its delay. That the simulation counts the attempts rightly, and sends the next one then, is only tested.
+- The totals count each call and its work once, overall and across the services, and each extra call once across the policies. Working out a call's work and blame, which row it goes in, and what was wasted, too late or kept running, is only tested.
+- The clock never runs backward, and passes over no event.
+
+**Checked on every run:** nothing is scheduled in the past.
+
+**How the rest is tested.** Random files, with and without breakers, are compared with a separate plain model. That covers each attempt's place in the tree, its times, deadline, outcome, blame and work, whether it was ignored or a trial, each change of a breaker, and the totals. The model takes from the run which of two concurrent calls went first at the same instant. It also supposes the run's breaker verdicts, and then checks each against a plain breaker of its own. The parser, the options and the printed report are tested on examples.
