@@ -55,3 +55,13 @@ awk 'BEGIN {
 }' > chain
 expect_exit 0 "$PROGRAM" chain --depth 1
 expect_text out '(99,999 more)'
+
+# A day's measured delays, a line for each second. Every other second is too slow for the timeout.
+awk 'BEGIN {
+  print "service web { call db | timeout 100ms | retry 2 } service db { work 5ms }"
+  print "scenario day { request web times 172800 every 500ms"
+  for (i = 0; i < 86400; i++) print "slow db by " (i % 2 ? 200 : 10) "ms from " i "s until " i + 1 "s"
+  print "}"
+}' > day
+expect_exit 0 sh -c 'ulimit -t 20 && "$PROGRAM" day --summary'
+expect_text out '(86,400 ok, 86,400 failed) became 518,400 calls, 172,800 of them extra'
