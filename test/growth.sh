@@ -1,0 +1,96 @@
+#!/bin/sh
+# A run's time should grow with its file and its calls, and not with their product. So each part of
+# the language is tried 200,000 times over. That takes a second or so, but minutes if each copy, or
+# each call, looks through all the others.
+set -eu
+
+has_failed=0
+
+# Runs the file on standard input, and expects that text in its report. A line that begins with `*`
+# is repeated, with I as its number and J as the next.
+try() {
+  what=$1 expected=$2
+  shift 2
+  awk '
+    !sub(/^\*/, "") { print; next }
+    {
+      size = split($0, pieces, /[IJ]/)
+      marks = $0
+      gsub(/[^IJ]/, "", marks)
+      for (i = 0; i < 200000; i++) {
+        line = pieces[1]
+        for (k = 1; k < size; k++) line = line (i + (substr(marks, k, 1) == "J")) pieces[k + 1]
+        print line
+      }
+    }' > in
+
+  code=0
+  (ulimit -t 20 && exec "$PROGRAM" in "$@") > out || code=$?
+  if [ "$code" != 0 ]; then
+    echo "$what: exit code $code (137 is for over 20 seconds of CPU time)"
+    has_failed=1
+  elif ! grep -qF -- "$expected" out; then
+    echo "$what: expected '$expected', but got: $(tail -n 3 out)"
+    has_failed=1
+  fi
+}
+
+try 'faults in a row' '(200,000 down)' <<'END'
+service db {}
+scenario s { request db times 200000 every 1s
+* slow db by 1ms from Is until Js  down db from Is until Js
+}
+END
+
+try 'faults that overlap' 'Of 20,000,100,000ms of work' <<'END'
+service db {}
+scenario s { request db times 200000 every 1s
+* slow db by 1ms from Is
+}
+END
+
+try 'services, each with a fault' 'Of 200,000ms of work' <<'END'
+* service sI {}
+scenario s {
+* request sI at Ims  slow sI by 1ms
+}
+END
+
+try 'steps and parallel calls' 'became 400,001 calls' <<'END'
+service db { work 1ms }
+service web {
+* call db
+parallel {
+* call db
+} }
+scenario s { request web }
+END
+
+try 'policies around one call' 'became 1 call,' <<'END'
+* breaker bI { failures 1 cooldown 1s trials 1 }
+* policy pI = timeout 1s | retry 1 | breaker bI
+service db {}
+scenario s { request db
+* | pI
+}
+END
+
+try 'policies to blame' '200,000 of them extra' <<'END'
+service db { work 2ms }
+scenario s {
+* request db at Is | backup 1 after 1ms
+}
+END
+
+try 'scenarios' '== case_199999 ==' --scenario case_199999 <<'END'
+service db {}
+* scenario case_I { request db }
+END
+
+try 'scenarios, each with its own breaker and service' 'b199999  0ms  opened' --summary <<'END'
+* breaker bI { failures 1 cooldown Jms trials 1 }
+* service sI {}
+* scenario case_I { request sI | breaker bI  down sI }
+END
+
+exit $has_failed
