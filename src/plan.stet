@@ -49,29 +49,3 @@ pub fn Plan.caller_name(self, call: Size) -> Str {
 }
 
 pub fn Plan.callee_name(self, call: Size) -> Str { @services[@calls[call].callee].name }
-
-// Delays that overlap add up.
-pub fn Scenario.delay(self, service: Size, arrival: Millis) -> Millis {
-  var total: Millis = 0
-  for fault in @faults {
-    if fault.effect is :slow(delay) and fault.hits(service, arrival) {
-      total = millis.add(total, delay)
-    }
-  }
-
-  total
-}
-
-pub fn Scenario.is_down(self, service: Size, arrival: Millis) -> Bool {
-  @faults.any(fault => fault.effect is :down and fault.hits(service, arrival))
-}
-
-fn Fault.hits(self, service: Size, arrival: Millis) -> Bool {
-  service == @service and arrival >= @from and not (@until is some(end) and arrival >= end)
-}
-
-test "a fault includes its start and excludes its end" {
-  fault = Fault { service: 0, effect: :down, from: 10, until: 20 }
-  expect [9, 10, 19, 20].map(at => fault.hits(0, at)) == [false, true, true, false]
-  expect not fault.hits(1, 15)
-}

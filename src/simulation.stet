@@ -9,6 +9,7 @@ import ./millis { Millis }
 import ./plan { Count, Plan, Scenario, Site }
 import ./spans { Outcome, Spans, Task }
 import ./time_limits { keeps_time_limits }
+import ./timeline { Timeline }
 
 pub data Run {
   spans: Spans,
@@ -40,6 +41,7 @@ type Progress {
 type Simulation {
   plan: read Plan,
   scenario: read Scenario,
+  timeline: Timeline,
   max_calls: Count?,
   calls: Int = 0,  // sent or blocked
   agenda: Agenda<Event>,
@@ -63,6 +65,7 @@ pub fn run(plan: Plan, scenario: Scenario, max_calls: Count? = none) -> Run {
   var simulation = Simulation {
     plan,
     scenario,
+    timeline: Timeline(scenario.faults),
     max_calls,
     agenda: Agenda.new(),
     spans: Spans(),
@@ -302,7 +305,7 @@ fn Simulation.start_serving(edit self, id: Size, service: Size) -> Outcome? {
   }
 
   if not @has_time(id) { return :timed_out }
-  delay = @scenario.delay(service, @agenda.now)
+  delay = @timeline.delay(service, @agenda.now)
   if delay == 0 { return @take_step(id, service) }
   @open(id, :work(delay))
   none
@@ -315,7 +318,7 @@ fn Simulation.take_step(edit self, id: Size, service: Size) -> Outcome? {
     @is_on_track(apart_from: if result is none { none } else { id })
   }
 
-  if @scenario.is_down(service, @spans.all[id].started_at) { return :down }
+  if @timeline.is_down(service, @spans.all[id].started_at) { return :down }
   step = @plan.services[service].steps.get(@progress[id].next_step) else return :ok
   if not @has_time(id) { return :timed_out }
 
