@@ -13,6 +13,7 @@ type Parser {
   service_names: Map<Text, ServiceName> = Map(),
   breaker_ids: Map<Text, Size> = Map(),
   named_policies: Map<Text, List<Layer>> = Map(),
+  scenario_names: Set<Text> = Set(),
 }
 
 // A service may be called above its declaration, so it gets its id when it's first mentioned.
@@ -172,7 +173,7 @@ fn Parser.breaker(edit self) {
 
 fn Parser.scenario(edit self) {
   name = @tokens.name("a scenario's name")
-  if @plan.scenarios.any(other => other.name == name.text) {
+  if @scenario_names.has(name.text) {
     fail @tokens.error(name.at, "scenario `{name.text}` is declared twice")
   }
 
@@ -198,6 +199,7 @@ fn Parser.scenario(edit self) {
     fail @tokens.error(name.at, "scenario `{name.text}` has no `request`")
   }
 
+  @scenario_names.add(name.text)
   @plan.scenarios.push(scenario)
 }
 
