@@ -46,8 +46,8 @@ type Simulation {
   calls: Int = 0,  // sent or blocked
   agenda: Agenda<Event>,
   spans: Spans,
-  progress: List<Progress> = [],  // by the span's id
-  breakers: List<Breaker>,
+  progress: List<Progress> = [],         // by the span's id
+  breakers: Map<Size, Breaker> = Map(),  // just those that this scenario has used
   verdicts: Map<Size, Verdict> = Map(),
   changes: List<BreakerChange> = [],
 }
@@ -61,7 +61,6 @@ pub fn run(plan: Plan, scenario: Scenario, max_calls: Count? = none) -> Run {
   // Nobody waits past their timeout, and a service that heeds its deadline starts nothing after it.
   claim if succeeds { keeps_time_limits(plan, result.spans.all) }
 
-  breakers = plan.breakers.map(named => Breaker(named.limits))
   var simulation = Simulation {
     plan,
     scenario,
@@ -69,7 +68,6 @@ pub fn run(plan: Plan, scenario: Scenario, max_calls: Count? = none) -> Run {
     max_calls,
     agenda: Agenda.new(),
     spans: Spans(),
-    breakers,
   }
 
   for index, traffic in scenario.traffic {
@@ -259,10 +257,14 @@ fn Simulation.hear_in_policy(edit self, id: Size, site: Site, outcome: Outcome) 
   }
 }
 
+fn Simulation.breaker(edit self, id: Size) -> edit Breaker {
+  @breakers.get_or_insert(id, Breaker(@plan.breakers[id].limits))
+}
+
 // Returns false if the policy is a breaker that blocks the call.
 fn Simulation.admit(edit self, id: Size, site: Site) -> Bool {
   :breaker(breaker) = @plan.layer(site).policy else return true
-  pass = @breakers[breaker].admit(@agenda.now) else {
+  pass = @breaker(breaker).admit(@agenda.now) else {
     @count_call()
     @verdicts[id] = :blocked
     return false
@@ -275,7 +277,7 @@ fn Simulation.admit(edit self, id: Size, site: Site) -> Bool {
 
 fn Simulation.tell_breaker(edit self, id: Size, breaker: Size, outcome: Outcome) {
   pass = @progress[id].pass.take() else panic("a call got past a breaker without a pass")
-  change = @breakers[breaker].record(take pass, outcome is :ok, @agenda.now) else return
+  change = @breaker(breaker).record(take pass, outcome is :ok, @agenda.now) else return
   @changes.push(BreakerChange { breaker, change, at: @agenda.now })
 }
 
