@@ -61,6 +61,12 @@ pub fn run(plan: Plan, scenario: Scenario, max_calls: Count? = none) -> Run {
   // Nobody waits past their timeout, and a service that heeds its deadline starts nothing after it.
   claim if succeeds { keeps_time_limits(plan, result.spans.all) }
 
+  // A caller is told only of the outcome that has just been recorded below it, and only once.
+  claim before Simulation.hear(_, caller, outcome) {
+    last Spans.end(_, _, outcome) returned some(caller)
+      and after Simulation.hear returned _ { Spans.end called }
+  }
+
   var simulation = Simulation {
     plan,
     scenario,
