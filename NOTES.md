@@ -2,7 +2,10 @@
 
 ## Open questions
 - **Does an open breaker stop the retries that it wraps?** We say no. A breaker decides once about all that it wraps, so in `retry 3 | breaker b` a call that was let in keeps retrying after `b` opens, and one trial call may be four attempts. In `breaker b | retry 3`, every attempt has to get past `b`. That difference is one of the things that the tool is for.
-- **Does giving up cancel anything?** We say no. A service learns only its deadline, and looks at it between steps. Work that has begun runs to its end, and an attempt that lost to a backup carries on until it's done or its deadline passes.
+- **Does giving up cancel anything?** We say no. A service learns only its deadline, and looks at it between steps. Work that has begun runs to its end, and an attempt that lost to a backup carries on until it's done or its deadline passes. So do the caller's own policies around that attempt, or around a parallel call whose step has failed: in `backup 3 after 50ms | backup 1 after 5ms`, a client that had its answer at 15ms may send three more copies. The alternative is that a caller sends nothing more once it has moved on.
+- **Should calls at different levels share a breaker?** We say yes, if they name the same one. So if a request and the call below it both use one named policy with a breaker, one outage counts as two failures. With `trials 1` that breaker then never closes, since the outer call takes the only trial and the inner one is blocked. The alternatives are a breaker for each caller, or refusing such a file.
+- **Which of two calls reaches a breaker first at the same instant?** We only say that it's the same in every run. It can depend on how many policies each call has, so adding timeouts that never fire can get a call blocked. The alternative is the file's order.
+- **Is a retry or a backup that's due after 2^63 - 1 ms an error, if it would never be sent?** We say yes. The alternative is to leave it out, like any other that comes too late.
 
 ## Rules that must always hold
 1. An inherited deadline is never later than its parent's.
@@ -12,6 +15,7 @@
 5. Every extra call is blamed on exactly one policy, and no policy makes more attempts than it declares.
 6. All work is counted, including what runs on after its caller gave up.
 7. The virtual clock never runs backward, and the same file always gives the same report.
+8. A call or a scenario doesn't get much slower because the file has many faults, breakers or other scenarios.
 
 ## Other rules that a user would notice
 - The network takes no time, and a service handles any number of calls at once without slowing down. Only the script makes it slow.

@@ -66,9 +66,9 @@ There are three more to try:
 | `-d`, `--depth N` | Draw only N levels of the tree. The totals still cover all of it. |
 | `--max-calls N` | Stop with an error if a scenario makes more than N calls, counting blocked ones. |
 
-There's no limit unless you set one. A million calls take about 3 seconds and 1.2 GB of memory.
+There's no limit unless you set one. A million calls take about 3 seconds and 1.2 GB of memory, or more if they're wrapped in several policies.
 
-It exits with 0 after a report, even if the requests in it failed. 1 means a mistake in the file or a scenario that's too large, 2 a wrong option or a file that can't be read, and 3 that output was lost.
+It exits with 0 after a report, even if the requests in it failed. 1 means a mistake in the file or a scenario that's too large, 2 a wrong option or a file that can't be read, and 3 that output was lost. A closed pipe, as with `| head`, ends it quietly with 141.
 
 ## The language
 
@@ -118,17 +118,17 @@ Nothing is ever canceled. A service looks at its deadline when a call arrives an
 
 **Proved of the record of every run that finishes:**
 - An inherited deadline is never later than its parent's.
-- Every call has exactly one outcome: none is left without one, and it never changes. The record passes on only that outcome, once, and only to a caller that's still waiting.
+- Every call has exactly one outcome: none is left without one, and it never changes. Its caller is told only that outcome, at most once, and only while it's still waiting.
 - No caller waits for an attempt past a timeout around it, or past a deadline that it heeds. No attempt or step begins at that time or later.
 
-That a run finishes, and that its record has the calls and the policies that the file asks for, is only tested.
+It's only tested that a run finishes, that its record has the calls and the policies that the file asks for, that each outcome is the right one, that no caller gives up early, and that the report shows what's in the record.
 
 **Proved of the parts:**
-- A breaker opens on its declared failures in a row. It then admits nothing during its cooldown, and no more than its declared trials after that, until one of them fails or all have passed. It blocks nothing else, the result of a call from before its last change doesn't affect it, and it reports each change as what it was. That the simulation asks it, obeys it and tells it each result is only tested.
-- A retry or a backup is allowed exactly when it's within its count and can start in time, and it's due after exactly its backoff, doubled if declared, or its delay. That the simulation counts the attempts rightly, and sends the next one then, is only tested.
+- A breaker opens on its declared failures in a row. It then admits nothing during its cooldown, and no more than its declared trials after that, until one of them fails or all have passed. It blocks nothing else, the result of a call from before its last change doesn't affect it, and it reports each change as what it was. That the simulation asks it, obeys it and tells it each result is only tested. A breaker admits all that it wraps as one call, so the retries and backups inside it are sent even while it's open.
+- A retry or a backup is allowed exactly when it's within its count and can start in time, and it's due after exactly its backoff, doubled if declared, or its delay. If that time is too large to count, it's an error. That the simulation counts the attempts rightly, and sends the next one then, is only tested.
 - The totals count each call and its work once, overall and across the services, and each extra call once across the policies. Working out a call's work and blame, which row it goes in, and what was wasted, too late or kept running, is only tested.
 - The clock never runs backward, and passes over no event.
 
 **Checked on every run:** nothing is scheduled in the past.
 
-**How the rest is tested.** Random files, with and without breakers, are compared with a separate plain model. That covers each attempt's place in the tree, its times, deadline, outcome, blame and work, whether it was ignored or a trial, each change of a breaker, and the totals. The model takes from the run which of two concurrent calls went first at the same instant. It also supposes the run's breaker verdicts, and then checks each against a plain breaker of its own. The parser, the options and the printed report are tested on examples.
+**How the rest is tested.** Random files, with and without breakers, are compared with a separate plain model. That covers each attempt's place in the tree, its times, deadline, outcome, blame and work, whether it was ignored or a trial, each change of a breaker, and the totals. The model takes from the run which of two concurrent calls went first at the same instant. It also supposes the run's breaker verdicts, and then checks each against a plain breaker of its own. The faults that a call meets are compared with a plain search of the script. The parser, the options and the printed report are tested on examples, and speed on files that repeat each part of the language 200,000 times.
