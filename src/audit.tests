@@ -221,3 +221,49 @@ test "only trials get through a breaker at the instant that it changes" {
   expect_only_trials(instant_trials)
   compare_with_model(instant_trials)
 }
+
+// Calls are numbered as they're written, and attempts are listed as they're sent.
+fn expect_written_order(attempts: [Attempt]) {
+  for _, together in attempts.group_by(one => one.sent_at) {
+    var senders = List<Size>()
+    for one in together { senders.push_unique(one.call) }
+    expect senders.is_sorted()
+  }
+
+  waits = attempts.filter(one => one.ending.outcome is :timed_out and one.sent_at < one.ending.at)
+  expect waits.sorted_by(one => one.ending.order).map(one => (one.ending.at, one.call)).is_sorted()
+}
+
+test "the calls of a parallel step are sent, and time out, as they're written" (seed: u32) {
+  for text in random_plans.write_all(seed) {
+    plan = parser.parse(text)
+    audit = Audit(simulation.run(plan, plan.scenarios[0]))
+    for caller in audit.attempts {
+      attempts = caller.children.map(id => audit.attempts[id])
+      for step in plan.services[plan.calls[caller.call].callee].steps {
+        :parallel(calls) = step else continue
+        expect_written_order(attempts.filter(one => calls.has(one.call)))
+      }
+    }
+  }
+}
+
+fn Audit.expect_ahead(self, first: Size, second: Size) {
+  (leader, follower) = (@attempts[first], @attempts[second])
+  expect first < second and leader.ending.order < follower.ending.order
+  expect leader.children.size == follower.children.size
+  for index, child in leader.children { @expect_ahead(child, follower.children[index]) }
+}
+
+test "of two parallel calls that do just the same, the first stays ahead at every level" (
+  seed: u32,
+) {
+  plan = parser.parse("""
+    service twins \{ parallel \{ call s0 | timeout 1h  call s0 } }
+    scenario in_step \{ request twins  down s3 until 20ms }
+    {random_plans.write(seed, has_breakers: false)}
+    """)
+  audit = Audit(simulation.run(plan, plan.scenarios[0]))
+  twins = audit.attempts[0].children.sorted_by(id => audit.attempts[id].call)
+  audit.expect_ahead(twins[0], twins[1])
+}
