@@ -4,7 +4,6 @@
 - **Does an open breaker stop the retries that it wraps?** We say no. A breaker decides once about all that it wraps, so in `retry 3 | breaker b` a call that was let in keeps retrying after `b` opens, and one trial call may be four attempts. In `breaker b | retry 3`, every attempt has to get past `b`. That difference is one of the things that the tool is for.
 - **Does giving up cancel anything?** We say no. A service learns only its deadline, and looks at it between steps. Work that has begun runs to its end, and an attempt that lost to a backup carries on until it's done or its deadline passes. So do the caller's own policies around that attempt, or around a parallel call whose step has failed: in `backup 3 after 50ms | backup 1 after 5ms`, a client that had its answer at 15ms may send three more copies. The alternative is that a caller sends nothing more once it has moved on.
 - **Should calls at different levels share a breaker?** We say yes, if they name the same one. So if a request and the call below it both use one named policy with a breaker, one outage counts as two failures. With `trials 1` that breaker then never closes, since the outer call takes the only trial and the inner one is blocked. The alternatives are a breaker for each caller, or refusing such a file.
-- **Which of two calls reaches a breaker first at the same instant?** We only say that it's the same in every run. It can depend on how many policies each call has, so adding timeouts that never fire can get a call blocked. The alternative is the file's order.
 - **Is a retry or a backup that's due after 2^63 - 1 ms an error, if it would never be sent?** We say yes. The alternative is to leave it out, like any other that comes too late.
 
 ## Rules that must always hold
@@ -16,18 +15,34 @@
 6. All work is counted, including what runs on after its caller gave up.
 7. The virtual clock never runs backward, and the same file always gives the same report.
 8. A call or a scenario doesn't get much slower because the file has many faults, breakers or other scenarios.
+9. Adding or removing an idle policy changes no call's place in the tree, times, outcome or blame, and no breaker's changes. Only deadlines may differ. An idle policy is a timeout far longer than the run, or a retry or a backup that never sends anything.
 
 ## Other rules that a user would notice
 - The network takes no time, and a service handles any number of calls at once without slowing down. Only the script makes it slow.
 - A fault applies to the calls that arrive from its `from` up to, but not at, its `until`. It doesn't touch a call that arrived earlier.
 - Scripted delays that overlap add up, and come before a service's first step. A service that's both slow and down fails after the delay.
-- An answer that comes exactly at the deadline counts, and one that comes exactly when a backup is due prevents that backup.
-- If two copies of a call succeed at the same instant, one wins. It's the same one in every run, but needn't be the one that was sent first.
-- Concurrent calls that reach a breaker, or end, at the same instant do so one at a time, in the same order in every run. One that was let in just before the breaker opened is still sent.
-- A new request arrives after all else at its instant. Requests at the same instant arrive in the file's order.
 - A service that heeds deadlines answers `timed out`, with no work, to a call whose deadline has already passed. It also answers `timed out`, and not `failed`, if one of its calls fails exactly at the deadline.
 - A breaker counts every outcome but `ok` as a failure, including a timeout that was set outside it. A retry treats `blocked` like any other failure.
 - A trial call that never times out keeps its breaker open until it ends.
 - A count is at least 1, and a timeout or a cooldown at least 1ms. A file needs a scenario, and a scenario needs a request.
 - A name begins with an ASCII letter, and goes on with those, digits, `_`, `-` and `.`. Line breaks only end comments.
 - If a time or a total would pass 2^63 - 1 ms, the scenario is an error, even if it's the time of a retry or a backup that would have come too late to be sent. The reports before it are still printed, and later scenarios aren't run.
+
+### The order within an instant
+Things happen one at a time. After each, the next is of the first kind here that has any waiting:
+
+1. A call that has been sent reaches its service. These go in the order that they were sent.
+2. A `work` step or a scripted delay ends, even one of 0ms. These go in tree order.
+3. A retry is sent at the same instant as its first try. These take turns: all that are waiting go in tree order, before any that they lead to.
+4. A caller stops waiting at its deadline, a service that has run out of time answers `timed out`, or a backup or any other retry is sent. These go in tree order, as one kind.
+5. A new request arrives. These go in the file's order.
+
+Each is followed through before the next. An outcome goes up through policies, breakers and callers, as far as it settles anything. A service that's free to go on begins its next step. A call goes through all of its policies, from the outermost in, and is sent or blocked. A parallel step does that for each of its calls, as they're written. Only what's in the list has to wait, but a service that's reached after its deadline answers at once.
+
+In tree order, the earlier request comes first. Within a service the earlier step does, within a parallel step the call that's written first, and within a retry or a backup the earlier copy. Each brings along all that it led to, including the copies that policies inside it made. All that a call, a service or a policy led to comes before its own timeout, retry or backup.
+
+So:
+- An answer that comes exactly at the deadline counts, and one that comes exactly when a backup is due prevents that backup.
+- The calls of a parallel step are sent, reach a breaker, are listed and time out in the order that they're written. Where they go on in step, so do the calls that they make. The tree lists a caller's attempts as they were sent.
+- A call that was let in just before its breaker opened is still sent.
+- If two copies of a call succeed at the same instant, the first to answer in this order wins. That needn't be the one that was sent first.

@@ -5,6 +5,7 @@ part proofs/outcomes, proofs/deadlines
 import ./agenda { Agenda, Rank }
 import ./breaker { Breaker, Change, Pass }
 import ./budget { Boundary }
+import ./lineage { Lineage }
 import ./millis { Millis }
 import ./plan { Count, Plan, Scenario, Site }
 import ./spans { Outcome, Spans, Task }
@@ -25,7 +26,7 @@ pub data TooManyCalls { limit: Count }
 type Event =
   | start(span: Size)
   | work_done(span: Size)
-  | retry_due(span: Size, site: Site)
+  | retry_due(span: Size, site: Site, round: Int)
   | backup_due(span: Size, site: Site)
   | cutoff(span: Size)
   | arrival(traffic: Size, number: Int)
@@ -45,7 +46,9 @@ type Simulation {
   max_calls: Count?,
   calls: Int = 0,  // sent or blocked
   agenda: Agenda<Event>,
+  round: Int = 0,  // that of the last retry to be sent
   spans: Spans,
+  lineage: Lineage,
   progress: List<Progress> = [],         // by the span's id
   breakers: Map<Size, Breaker> = Map(),  // just those that this scenario has used
   verdicts: Map<Size, Verdict> = Map(),
@@ -74,13 +77,14 @@ pub fn run(plan: Plan, scenario: Scenario, max_calls: Count? = none) -> Run {
     max_calls,
     agenda: Agenda.new(),
     spans: Spans(),
+    lineage: Lineage(),
   }
 
   for index, traffic in scenario.traffic {
     simulation.schedule(traffic.first_at, :arrival(index, 1))
   }
 
-  while simulation.agenda.advance() is some(event) {
+  while simulation.agenda.advance(simulation.lineage) is some(event) {
     invariant simulation.is_on_track(apart_from: none) and simulation.plan == plan
 
     simulation.handle(event)
@@ -95,18 +99,27 @@ pub fn run(plan: Plan, scenario: Scenario, max_calls: Count? = none) -> Run {
   }
 }
 
-// Orders the events at one instant. A span's timer waits for all that happens below it, so an
-// answer that comes at the last moment counts. New requests arrive after everything else.
-fn Simulation.rank(self, event: Event) -> Rank {
+// Orders the events at one instant, with the kinds numbered as in NOTES.md. Kind 0 takes a call
+// through all of its policies before anything else happens. A rank mustn't depend on a span's
+// depth, or on how many events came before, since an idle policy changes those.
+fn Simulation.rank(self, at: Millis, event: Event) -> Rank {
   match event {
-    :start(_) => (0, 0)
-    :work_done(_) | :retry_due(_, _) => (1, 0)
-    :cutoff(id) | :backup_due(id, _) => (2, -@spans.all[id].depth)
-    :arrival(traffic, _) => (3, traffic)
+    :start(id) if @spans.all[id].task is :serve(_) => Rank { kind: 1, number: id }
+    :start(span) => Rank { kind: 0, span }
+    :work_done(span) => Rank { kind: 2, span }
+    :retry_due(span, _, round) if at == @spans.all[span].started_at => Rank {
+      kind: 3,
+      number: round,
+      span,
+    }
+    :cutoff(span) | :retry_due(span, _, _) | :backup_due(span, _) => Rank { kind: 4, span }
+    :arrival(traffic, _) => Rank { kind: 5, number: traffic }
   }
 }
 
-fn Simulation.schedule(edit self, at: Millis, event: Event) { @agenda.add(at, @rank(event), event) }
+fn Simulation.schedule(edit self, at: Millis, event: Event) {
+  @agenda.add(at, @rank(at, event), event, @lineage)
+}
 
 fn Simulation.after(self, delay: Millis) -> Millis { millis.add(@agenda.now, delay) }
 
@@ -124,7 +137,10 @@ fn Simulation.handle(edit self, event: Event) {
   match event {
     :start(id) => if @start(id) is some(outcome) { @finish(id, outcome) }
     :work_done(id) => @finish(id, :ok)
-    :retry_due(id, site) => @launch(id, site)
+    :retry_due(id, site, round) => {
+      @round = round
+      @launch(id, site)
+    }
     :backup_due(id, site) => if @spans.is_open(id) { @launch(id, site) }
     :cutoff(id) => @finish(id, :timed_out)
     :arrival(index, number) => {
@@ -146,6 +162,7 @@ fn Simulation.open(edit self, parent: Size?, task: Task) {
   claim if succeeds { @is_on_track(apart_from: none) }
 
   id = @spans.open(parent, task, @boundary(task), @agenda.now)
+  @lineage.add(parent)
   @progress.push(Progress {})
   if parent is some(above) { @progress[above].children += 1 }
   @schedule(@agenda.now, :start(id))
@@ -204,7 +221,14 @@ fn Simulation.start(edit self, id: Size) -> Outcome? {
     :attempt(call) => @send(id, call)
     :serve(service) => return @start_serving(id, service)
     :work(duration) => @schedule(@after(duration), :work_done(id))
-    :parallel(calls) => for call in copy calls { @open_call(id, call) }
+    :parallel(calls) => {
+      // It starts again for each call, once the one before has been sent. So its attempts are
+      // recorded as they're written, and they're all sent before any can succeed.
+      next = @progress[id].children
+      (call, is_last) = (calls[next], next == calls.size - 1)
+      @open_call(id, call)
+      if not is_last { @schedule(@agenda.now, :start(id)) }
+    }
   }
 
   none
@@ -220,7 +244,7 @@ fn Simulation.hear(edit self, id: Size, outcome: Outcome) -> Outcome? {
     :request(_) | :attempt(_) => outcome
     :policy(site) => @hear_in_policy(id, site, outcome)
     :serve(service) if outcome is :ok => @take_step(id, service)
-    :serve(_) => if @has_time(id) { :failed } else { :timed_out }
+    :serve(_) => if @has_time(id) { :failed } else { @time_out(id) }
     :parallel(_) => if outcome is not :ok or @has_heard_all(id) { outcome } else { none }
     :work(_) => panic("work has no children")
   }
@@ -257,7 +281,7 @@ fn Simulation.hear_in_policy(edit self, id: Size, site: Site, outcome: Outcome) 
     :retry(retry) => {
       failures = @progress[id].heard
       at = retry.next_at(failures, @agenda.now, @spans.all[id].budget) else return outcome
-      @schedule(at, :retry_due(id, site))
+      @schedule(at, :retry_due(id, site, @round + 1))
       none
     }
   }
@@ -328,7 +352,7 @@ fn Simulation.take_step(edit self, id: Size, service: Size) -> Outcome? {
 
   if @timeline.is_down(service, @spans.all[id].started_at) { return :down }
   step = @plan.services[service].steps.get(@progress[id].next_step) else return :ok
-  if not @has_time(id) { return :timed_out }
+  if not @has_time(id) { return @time_out(id) }
 
   @progress[id].next_step += 1
   match step {
@@ -337,5 +361,12 @@ fn Simulation.take_step(edit self, id: Size, service: Size) -> Outcome? {
     :parallel(calls) => @open(id, :parallel(calls))
   }
 
+  none
+}
+
+// A service that has run out of time waits its turn among this instant's timeouts. If it answered
+// at once, its call could time out ahead of a parallel call that's written above it.
+fn Simulation.time_out(edit self, id: Size) -> Outcome? {
+  @schedule(@agenda.now, :cutoff(id))
   none
 }

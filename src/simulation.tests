@@ -179,3 +179,74 @@ test "a new request arrives after all else at its instant" (seed: u32) {
     }
   }
 }
+
+// Describes each attempt, in the order that they ended.
+fn endings(services: Str, script: Str) -> Text {
+  plan = parser.parse("{services} scenario test \{ {script} }")
+  spans = run(plan, plan.scenarios[0]).spans.all.sorted_by(span => span.end().order)
+  spans
+    .filter_map(span => {
+      :attempt(call) = span.task else return none
+      "{plan.callee_name(call)} {span.started_at}-{span.end().at} {span.end().outcome.label}"
+    })
+    .join(", ")
+}
+
+// `a` and `b` each have some steps, and are called in parallel with some policies.
+fn pair(calls: Str, a: Str = "", b: Str = "") -> Text {
+  "breaker fuse \{ failures 1 cooldown 1s trials 1 } service db \{ work 1s } service cache \{}"
+    + " service web \{ parallel \{ {calls} } } service a \{ {a} } service b \{ {b} }"
+}
+
+test "parallel calls are all sent before any arrives, and calls arrive as they were sent" {
+  expect endings(pair("call a | breaker fuse  call b | breaker fuse"), "request web  down a")
+    == "a 0-0 down, web 0-0 failed, b 0-0 ok"
+  expect endings(pair("call a  call b", a: "call cache"), "request web")
+    == "b 0-0 ok, cache 0-0 ok, a 0-0 ok, web 0-0 ok"
+}
+
+test "work that ends at one instant goes in the tree's order, whenever it began" {
+  expect endings(pair("call a  call b", a: "work 5ms work 5ms", b: "work 10ms"), "request web")
+    == "a 0-10 ok, b 0-10 ok, web 0-10 ok"
+  expect endings(
+    pair("call a", a: "work 5ms work 5ms", b: "work 8ms"),
+    "request b at 2ms request a",
+  ) == "a 0-10 ok, b 2-10 ok"
+  script = "request a | backup 1 after 2ms  slow a by 2ms until 1ms"
+  expect endings(pair("call a", a: "work 8ms"), script) == "a 0-10 ok, a 2-10 ok"
+}
+
+const both_timed = "call a | timeout 10ms  call b | timeout 10ms"
+
+test "an answer at the deadline comes before the timeout of a call that's written above it" {
+  expect endings(pair(both_timed, a: "work 1s", b: "work 10ms"), "request web")
+    == "b 0-10 ok, a 0-10 timed out, web 0-10 failed"
+}
+
+test "parallel calls time out as they're written, whatever each was doing" {
+  first = "a 0-10 timed out, web 0-10 failed"
+  expect endings(pair(both_timed, a: "work 1s", b: "call db"), "request web")
+    == "{first}, db 0-10 timed out, b 0-10 timed out"
+  expect endings(pair(both_timed, a: "work 1s", b: "work 10ms work 1ms"), "request web")
+    == "{first}, b 0-10 timed out"
+
+  script = "request web  slow cache by 10ms  down cache"
+  expect endings(pair(both_timed, a: "work 1s", b: "call cache"), script)
+    == "cache 0-10 down, {first}, b 0-10 timed out"
+
+  calls = "call a | timeout 5ms | retry 1  call b | timeout 10ms"
+  expect endings(pair(calls, a: "work 1s", b: "work 1s"), "request web")
+    == "a 0-5 timed out, a 5-10 timed out, web 0-10 failed, b 0-10 timed out"
+}
+
+test "a backup and a retry that are due together are sent as their calls are written" {
+  calls = "call a | backup 1 after 10ms  call b | retry 1 backoff 10ms"
+  expect served(pair(calls, a: "work 20ms"), "request web  down b until 1ms")
+    == ["web 0-20 ok", "a 0-20 ok", "b 0-0 down", "a 10-30 ok", "b 10-10 ok"]
+}
+
+test "retries at the instant of their first try take turns, whichever failed sooner" {
+  services = pair("call a | retry 2  call b | retry 2", a: "call cache")
+  expect served(services, "request web  down cache  down b").map(line => line.cut(' ').0).join(" ")
+    == "web a b cache a cache b a cache b"
+}

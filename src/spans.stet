@@ -27,7 +27,6 @@ pub data Ending { at: Millis, outcome: Outcome, order: Int }
 
 pub data Span {
   parent: Size?,
-  depth: Int,
   task: Task,
   budget: Budget,
   started_at: Millis,
@@ -67,12 +66,8 @@ pub fn Spans.open(
   claim @all[result].budget
     == (if parent is some(id) { @all[id].budget } else { Budget {} }).across(boundary)
 
-  (depth, inherited) = match parent {
-    some(id) => (@all[id].depth + 1, @all[id].budget)
-    none => (0, Budget {})
-  }
-
-  @all.push(Span { parent, depth, task, budget: inherited.across(boundary), started_at: now })
+  inherited = if parent is some(id) { @all[id].budget } else { Budget {} }
+  @all.push(Span { parent, task, budget: inherited.across(boundary), started_at: now })
   @all.size - 1
 }
 

@@ -66,6 +66,13 @@ parallel {
 scenario s { request web }
 END
 
+try 'long chains that time out at one instant' 'became 400,003 calls' --summary <<'END'
+* service sI { call sJ }
+service s200000 { work 2s }
+service web { parallel { call s0  call s0 } }
+scenario s { request web | timeout 1s }
+END
+
 try 'policies around one call' 'became 1 call,' <<'END'
 * breaker bI { failures 1 cooldown 1s trials 1 }
 * policy pI = timeout 1s | retry 1 | breaker bI

@@ -3,17 +3,17 @@ part of simulation
 
 spec fn Event.span(self) -> Size? {
   match self {
-    :start(id) | :work_done(id) | :retry_due(id, _) | :backup_due(id, _) | :cutoff(id) => id
+    :start(id) | :work_done(id) | :retry_due(id, _, _) | :backup_due(id, _) | :cutoff(id) => id
     :arrival(_, _) => none
   }
 }
 
-// Cutoffs and backups don't count, since a span mustn't depend on having one.
+// Backups don't count, since a span mustn't depend on having one.
 spec fn has_event(events: Agenda<Event>, id: Size) -> Bool {
   any at: Millis {
-    events.has(at, :start(id))
-      or events.has(at, :work_done(id))
-      or any site: Site { events.has(at, :retry_due(id, site)) }
+    any event: Event {
+      events.has(at, event) and event.span() == id and event is not :backup_due(_, _)
+    }
   }
 }
 
