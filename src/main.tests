@@ -80,6 +80,51 @@ test "--max-calls stops a storm, even one that a breaker blocks" with scenarios 
   })
 }
 
+test "a breaker that's used at two levels is refused, even if no scenario gets there"
+    with scenarios {
+  with_tool(() => {
+    write_file(
+      "named",
+      """
+        breaker fuse \{ failures 3 cooldown 1s trials 1 }
+        policy standard = timeout 500ms | breaker fuse
+        service checkout \{ work 5ms call stock | standard }
+        service stock \{ work 20ms }
+        scenario blip \{
+          request checkout times 600 every 100ms | standard
+          down stock from 1s until 1300ms
+        }
+        """,
+    )
+    expect run_command("--summary named") == refusal(
+      1,
+      "named:3:29: the call on line 6 can lead to the call on line 3, and both name breaker `fuse`; declare a second breaker for one of them",
+    )
+
+    write_file(
+      "unused",
+      """
+        breaker fuse \{ failures 3 cooldown 1s trials 2 }
+        service checkout \{ call cart | breaker fuse | retry 1 }
+        service cart \{ work 5ms call stock }
+        service stock \{
+          parallel \{
+            call cache
+            call db | timeout 50ms | breaker fuse
+          }
+        }
+        service cache \{ work 1ms }
+        service db \{ work 10ms }
+        scenario only_cache \{ request cache }
+        """,
+    )
+    expect run_command("unused") == refusal(
+      1,
+      "unused:7:5: the call on line 2 can lead to the call on line 7, and both name breaker `fuse`; declare a second breaker for one of them",
+    )
+  })
+}
+
 const checkout_example: [u8] = embed "../examples/checkout.calls"
 const checkout_report: [u8] = embed "../examples/checkout.out"
 const marketplace_example: [u8] = embed "../examples/marketplace.calls"

@@ -83,6 +83,18 @@ test "a breaker is declared once, above its use" {
     == "1:30: there's no breaker named `fuse` above this point"
 }
 
+test "a call can't name a breaker twice, even through a named policy" {
+  above = """
+    breaker fuse \{ failures 3 cooldown 1s trials 1 }
+    policy careful = breaker fuse | retry 1
+    service a \{} scenario s \{
+    """
+  twice = "4:1: the call on line 4 names breaker `fuse` twice; declare a second breaker for one use"
+  expect problem("{above}\nrequest a | breaker fuse | timeout 1s | breaker fuse }") == twice
+  expect problem("{above}\nrequest\na | careful\n| breaker fuse }") == twice
+  expect problem("{above}\nrequest a } policy unused = careful | careful") == "accepted"
+}
+
 test "a named policy stands for its layers, which keep their own lines" {
   plan = parse("""
     policy quick = timeout 1s
