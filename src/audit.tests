@@ -153,7 +153,19 @@ test "a run matches the model" (seed: u32) {
 }
 
 test "a run in which backups tie matches the model" {
-  compare_with_model(random_plans.write(1736, has_breakers: false))
+  compare_with_model("""
+    service s0 \{
+      work 10ms
+      call s2 | backup 2 after 5ms | retry 1 backoff 5ms | retry 1 backoff 10ms
+    }
+    service s2 \{ call s3 | timeout 5ms | timeout 10ms | retry 1 backoff 5ms }
+    service s3 \{ work 0ms }
+    scenario tied \{
+      request s0 times 3 every 10ms
+      slow s2 by 10ms from 15ms until 50ms
+      slow s3 by 25ms from 20ms until 50ms
+    }
+    """)
 }
 
 test "each call has one answer and keeps to its time, whatever the policies" (seed: u32) {

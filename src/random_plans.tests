@@ -3,9 +3,26 @@ import random { Rng }
 
 const service_count = 4
 
+// The client counts as caller -1. A service only calls those with higher numbers.
+data Use { caller: Int, callee: Int, breaker: Int }
+
+type Breakers { count: Int, uses: List<Use> = [] }
+
+// Chooses one of the first two breakers that a call can name without nesting it, so that they're
+// often shared. The uses from `first_own` on are that call's own.
+fn Breakers.policy(edit self, edit rng: Rng, caller: Int, callee: Int, first_own: Size) -> Text {
+  taken =
+    @uses[first_own..] + @uses.filter(other => other.callee <= caller or callee <= other.caller)
+  free = List.filled_by(@count, id => id).filter(id => taken.all(other => other.breaker != id))
+  breaker = rng.choice(free.first_items(2)) else return ""
+  @uses.push(Use { caller, callee, breaker })
+  " | breaker b{breaker}"
+}
+
 pub fn write(seed: u32, has_breakers: Bool) -> Text {
   var rng = random.new(seed), text = ""
-  for id in 0..2 {
+  var breakers = Breakers { count: if has_breakers { 5 } else { 0 } }
+  for id in 0..breakers.count {
     text += "breaker b{id} \{ failures {count(edit rng)} cooldown {time(edit rng, 1, 6)}"
     text += " trials {count(edit rng)} }\n"
   }
@@ -17,14 +34,14 @@ pub fn write(seed: u32, has_breakers: Bool) -> Text {
       "service s{id} \{\n"
     }
 
-    for _ in 0..count(edit rng) { text += "{step(edit rng, id, has_breakers)}\n" }
+    for _ in 0..count(edit rng) { text += "{step(edit rng, id, edit breakers)}\n" }
     text += "}\n"
   }
 
   text += "scenario random \{\n"
   for id in 0..count(edit rng) {
     text += "request s{id} at {time(edit rng, 0, 4)} times 3 every {time(edit rng, 0, 5)}"
-    text += "{policies(edit rng, has_breakers)}\n"
+    text += "{policies(edit rng, -1, id, edit breakers)}\n"
   }
 
   for _ in 0..rng.below(4) {
@@ -41,19 +58,23 @@ pub fn write(seed: u32, has_breakers: Bool) -> Text {
   text + "}"
 }
 
-// A shallow file, which can afford larger counts, and enough traffic to work its breaker hard.
+// A shallow file, which can afford larger counts, and enough traffic to work its breakers hard.
 pub fn write_busy(seed: u32) -> Text {
-  var rng = random.new(seed)
-  var text = "breaker b \{ failures {rng.between(1, 4)} cooldown {time(edit rng, 1, 4)}"
-  text += " trials {rng.between(1, 4)} }\nservice web \{ parallel \{\n"
-  for _ in 0..rng.between(1, 4) { text += "call db{busy_policies(edit rng)}\n" }
+  var rng = random.new(seed), text = ""
+  for name in ["db1", "db2", "web1", "web2"] {
+    text += "breaker {name} \{ failures {rng.between(1, 4)} cooldown {time(edit rng, 1, 4)}"
+    text += " trials {rng.between(1, 4)} }\n"
+  }
+
+  text += "service web \{ parallel \{\n"
+  for _ in 0..rng.between(1, 4) { text += "call db{busy_policies(edit rng, "db")}\n" }
   text += "} }\nservice db \{\n"
   for _ in 0..rng.below(3) { text += "work {time(edit rng, 0, 2)}\n" }
 
   text += "}\nscenario busy \{\n"
   for service in ["web", "db"] {
     text += "request {service} times {rng.between(1, 10)} every {time(edit rng, 0, 4)}"
-    text += "{busy_policies(edit rng)}\n"
+    text += "{busy_policies(edit rng, service)}\n"
   }
 
   for _ in 0..rng.below(5) {
@@ -66,7 +87,7 @@ pub fn write_busy(seed: u32) -> Text {
   text + "}"
 }
 
-fn busy_policies(edit rng: Rng) -> Text {
+fn busy_policies(edit rng: Rng, callee: Str) -> Text {
   var text = ""
   for _ in 0..rng.below(3) {
     text += match rng.below(6) {
@@ -74,7 +95,7 @@ fn busy_policies(edit rng: Rng) -> Text {
       1 => " | retry {rng.between(1, 4)} backoff {time(edit rng, 0, 2)}"
       2 => " | retry {rng.between(1, 4)} backoff {time(edit rng, 0, 2)} doubling"
       3 => " | backup {rng.between(1, 4)} after {time(edit rng, 0, 2)}"
-      else => " | breaker b"
+      else => " | breaker {callee}{text.count("breaker") + 1}"
     }
   }
 
@@ -86,30 +107,31 @@ pub fn write_all(seed: u32) -> List<Text> {
   [write(seed, has_breakers: false), write(seed, has_breakers: true), write_busy(seed)]
 }
 
-fn step(edit rng: Rng, caller: Int, has_breakers: Bool) -> Text {
+fn step(edit rng: Rng, caller: Int, edit breakers: Breakers) -> Text {
   if caller == service_count - 1 or rng.chance(0.3) { return "work {time(edit rng, 0, 4)}" }
-  first = call(edit rng, caller, has_breakers)
+  first = call(edit rng, caller, edit breakers)
   if rng.chance(0.7) {
     first
   } else {
-    "parallel \{ {first} {call(edit rng, caller, has_breakers)} }"
+    "parallel \{ {first} {call(edit rng, caller, edit breakers)} }"
   }
 }
 
-fn call(edit rng: Rng, caller: Int, has_breakers: Bool) -> Text {
+fn call(edit rng: Rng, caller: Int, edit breakers: Breakers) -> Text {
   callee = caller + 1 + rng.below(service_count - caller - 1)
-  "call s{callee}{policies(edit rng, has_breakers)}"
+  "call s{callee}{policies(edit rng, caller, callee, edit breakers)}"
 }
 
-fn policies(edit rng: Rng, has_breakers: Bool) -> Text {
+fn policies(edit rng: Rng, caller: Int, callee: Int, edit breakers: Breakers) -> Text {
+  first_own = breakers.uses.size
   var text = ""
   for _ in 0..rng.below(4) {
-    text += match rng.below(if has_breakers { 8 } else { 5 }) {
+    text += match rng.below(if breakers.count > 0 { 8 } else { 5 }) {
       0 | 1 => " | timeout {time(edit rng, 1, 8)}"
       2 => " | retry 1 backoff {time(edit rng, 0, 2)}"
       3 => " | retry 2 backoff {time(edit rng, 0, 2)} doubling"
       4 => " | backup {count(edit rng)} after {time(edit rng, 0, 4)}"
-      else => " | breaker b{rng.below(2)}"
+      else => breakers.policy(edit rng, caller, callee, first_own)
     }
   }
 
