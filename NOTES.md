@@ -3,7 +3,6 @@
 ## Open questions
 - **Does an open breaker stop the retries that it wraps?** We say no. A breaker decides once about all that it wraps, so in `retry 3 | breaker b` a call that was let in keeps retrying after `b` opens, and one trial call may be four attempts. In `breaker b | retry 3`, every attempt has to get past `b`. That difference is one of the things that the tool is for.
 - **Does giving up cancel anything?** We say no. A service learns only its deadline, and looks at it between steps. Work that has begun runs to its end, and an attempt that lost to a backup carries on until it's done or its deadline passes. So do the caller's own policies around that attempt, or around a parallel call whose step has failed: in `backup 3 after 50ms | backup 1 after 5ms`, a client that had its answer at 15ms may send three more copies. The alternative is that a caller sends nothing more once it has moved on.
-- **Should calls at different levels share a breaker?** We say yes, if they name the same one. So if a request and the call below it both use one named policy with a breaker, one outage counts as two failures. With `trials 1` that breaker then never closes, since the outer call takes the only trial and the inner one is blocked. The alternatives are a breaker for each caller, or refusing such a file.
 - **Is a retry or a backup that's due after 2^63 - 1 ms an error, if it would never be sent?** We say yes. The alternative is to leave it out, like any other that comes too late.
 
 ## Rules that must always hold
@@ -16,6 +15,8 @@
 7. The virtual clock never runs backward, and the same file always gives the same report.
 8. A call or a scenario doesn't get much slower because the file has many faults, breakers or other scenarios.
 9. Adding or removing an idle policy changes no call's place in the tree, times, outcome or blame, and no breaker's changes. Only deadlines may differ. An idle policy is a timeout far longer than the run, or a retry or a backup that never sends anything.
+10. In a file that's accepted, no call ever meets a breaker that already wraps it.
+11. A file that's refused for its breakers really has two such uses of one.
 
 ## Other rules that a user would notice
 - The network takes no time, and a service handles any number of calls at once without slowing down. Only the script makes it slow.
@@ -24,6 +25,8 @@
 - A service that heeds deadlines answers `timed out`, with no work, to a call whose deadline has already passed. It also answers `timed out`, and not `failed`, if one of its calls fails exactly at the deadline.
 - A breaker counts every outcome but `ok` as a failure, including a timeout that was set outside it. A retry treats `blocked` like any other failure.
 - A trial call that never times out keeps its breaker open until it ends.
+- The check for a breaker inside itself covers every service, even one that nothing calls, but not a named policy that no call uses. Its message gives one pair of calls, and points at the inner one.
+- A call's line is that of its word `call` or `request`.
 - A count is at least 1, and a timeout or a cooldown at least 1ms. A file needs a scenario, and a scenario needs a request.
 - A name begins with an ASCII letter, and goes on with those, digits, `_`, `-` and `.`. Line breaks only end comments.
 - If a time or a total would pass 2^63 - 1 ms, the scenario is an error, even if it's the time of a retry or a backup that would have come too late to be sent. The reports before it are still printed, and later scenarios aren't run.

@@ -25,7 +25,8 @@ fn DrawnFile.add_call(edit self, edit rng: Rng, caller: Int?) {
   @calls.push(DrawnCall { caller, callee, breakers, line: @lines.size })
 }
 
-// The services come in any order. Up to 140 other breakers are shared, but harmlessly.
+// The services come in any order. Up to 140 other breakers are shared across levels, but
+// harmlessly.
 fn draw(seed: u32) -> DrawnFile {
   var rng = random.new(seed), file = DrawnFile {}
   others = if rng.chance(0.7) { 0 } else { rng.below(140) }
@@ -35,10 +36,11 @@ fn draw(seed: u32) -> DrawnFile {
     file.lines.push("breaker b{id} \{ failures 1 cooldown 1s trials 1 }")
     file.lines.push("policy p{id} = breaker b{id} | timeout 1s")
     if id >= breaker_count {
-      file.lines.push("service t{id} \{ call s0 | p{id}  call s1 | p{id} }")
+      file.lines.push("service t{id} \{ call upper | p{id} } service u{id} \{ call lower | p{id} }")
     }
   }
 
+  file.lines.push(`service upper { call lower } service lower {}`)
   var services = List.filled_by(service_count, id => id)
   rng.shuffle(edit services)
   for id in services {

@@ -1,6 +1,7 @@
 // Turns a file into a Plan. README.md describes the language.
 import graph
 import ./breaker { Limits }
+import ./nesting
 import ./plan { Call, Effect, Fault, Layer, NamedBreaker, Plan, Scenario, Service, Step, Traffic }
 import ./policies { Backup, Policy, Retry }
 import ./tokens { Tokens }
@@ -14,6 +15,7 @@ type Parser {
   breaker_ids: Map<Text, Size> = Map(),
   named_policies: Map<Text, List<Layer>> = Map(),
   scenario_names: Set<Text> = Set(),
+  call_offsets: List<Size> = [],  // by the call's id
 }
 
 // A service may be called above its declaration, so it gets its id when it's first mentioned.
@@ -22,7 +24,8 @@ type ServiceName { id: Size, first_at: Size, declared_at: Size? = none }
 pub fn parse(text: Str) -> Plan {
   var parser = Parser { tokens: Tokens(text) }
   while not parser.tokens.is_at_end() { parser.declaration() }
-  parser.check_services()
+  heights = parser.check_services()
+  parser.check_breakers(heights)
   if parser.plan.scenarios.is_empty() { fail parser.tokens.expected("a `scenario` to run") }
 
   take parser.plan
@@ -65,41 +68,46 @@ fn Parser.service(edit self) {
 }
 
 fn Parser.step(edit self, service: Size) -> Step {
+  at = @tokens.offset()
   if @tokens.eat("work") { return :work(@tokens.duration()) }
-  if @tokens.eat("call") { return :call(@call(service)) }
+  if @tokens.eat("call") { return :call(@call(at, service)) }
   if @tokens.eat("parallel") { return :parallel(@parallel_calls(service)) }
   fail @tokens.expected("`work`, `call`, `parallel` or `}`")
 }
 
 fn Parser.parallel_calls(edit self, service: Size) -> List<Size> {
   @tokens.symbol("\{")
+  first_at = @tokens.offset()
   @tokens.keyword("call")
-  var calls: List<Size> = [@call(service)]
+  var calls: List<Size> = [@call(first_at, service)]
   while not @tokens.eat_symbol("}") {
+    at = @tokens.offset()
     if not @tokens.eat("call") { fail @tokens.expected("`call` or `}`") }
-    calls.push(@call(service))
+    calls.push(@call(at, service))
   }
 
   calls
 }
 
-fn Parser.call(edit self, caller: Size) -> Size {
+fn Parser.call(edit self, at: Size, caller: Size) -> Size {
   callee = @service_id()
-  @finish_call(caller, callee)
+  @finish_call(at, caller, callee)
 }
 
-fn Parser.finish_call(edit self, caller: Size?, callee: Size) -> Size {
+// `at` is the offset of the word `call` or `request`.
+fn Parser.finish_call(edit self, at: Size, caller: Size?, callee: Size) -> Size {
   layers: List<Layer> = if @tokens.eat_symbol("|") { @layers() } else { [] }
-  @plan.calls.push(Call { caller, callee, layers })
+  @plan.calls.push(Call { caller, callee, line: @tokens.line_at(at), layers })
+  @call_offsets.push(at)
   @plan.calls.size - 1
 }
 
 fn Parser.layers(edit self) -> List<Layer> {
   var layers = List<Layer>()
   loop {
-    line = @tokens.line()
+    at = @tokens.offset()
     if @built_in_policy() is some(policy) {
-      layers.push(Layer { policy, line })
+      layers.push(Layer { policy, line: @tokens.line_at(at) })
     } else {
       name = @tokens.name("a policy")
       layers.extend(
@@ -180,8 +188,9 @@ fn Parser.scenario(edit self) {
   var scenario = Scenario { name: name.text }
   @tokens.symbol("\{")
   while not @tokens.eat_symbol("}") {
+    at = @tokens.offset()
     if @tokens.eat("request") {
-      scenario.traffic.push(@traffic())
+      scenario.traffic.push(@traffic(at))
     } else if @tokens.eat("slow") {
       service = @service_id()
       @tokens.keyword("by")
@@ -203,17 +212,17 @@ fn Parser.scenario(edit self) {
   @plan.scenarios.push(scenario)
 }
 
-fn Parser.traffic(edit self) -> Traffic {
+fn Parser.traffic(edit self, at: Size) -> Traffic {
   callee = @service_id()
   first_at = if @tokens.eat("at") { @tokens.duration() } else { 0 }
   if not @tokens.eat("times") {
-    return Traffic { call: @finish_call(none, callee), first_at }
+    return Traffic { call: @finish_call(at, none, callee), first_at }
   }
 
   count = @tokens.count()
   @tokens.keyword("every")
   interval = @tokens.duration()
-  Traffic { call: @finish_call(none, callee), first_at, count, interval }
+  Traffic { call: @finish_call(at, none, callee), first_at, count, interval }
 }
 
 fn Parser.finish_fault(edit self, service: Size, effect: Effect) -> Fault {
@@ -228,8 +237,8 @@ fn Parser.finish_fault(edit self, service: Size, effect: Effect) -> Fault {
 }
 
 // Every service has to be declared. None may lead back to itself, since a service always takes the
-// same steps, and so would never stop.
-fn Parser.check_services(self) {
+// same steps, and so would never stop. Returns the length of the longest chain of calls from each.
+fn Parser.check_services(self) -> List<Int> {
   var declared_at = List<Size>()
   for name, mention in @service_names {
     declared_at.push(
@@ -243,9 +252,30 @@ fn Parser.check_services(self) {
     if call.caller is some(caller) { callees[caller].push(call.callee) }
   }
 
-  _ = graph.Graph.of_lists(callees).reverse_toposort() catch cycle {
+  callees_first = graph.Graph.of_lists(callees).reverse_toposort() catch cycle {
     names = cycle.nodes.map(id => @plan.services[id].name)
     route = names.join(" -> ")
     fail @tokens.error(declared_at[cycle.nodes[0]], "calls go in a circle: {route} -> {names[0]}")
   }
+
+  var heights = List.filled(@plan.services.size, 0)
+  for id in callees_first {
+    heights[id] = callees[id].map(callee => heights[callee] + 1).max() else 0
+  }
+
+  heights
+}
+
+fn Parser.check_breakers(self, heights: [Int]) {
+  found = nesting.find(@plan, heights) else return
+  (outer, inner) = (found.route[0], found.route[found.route.size - 1])
+  breaker = "breaker `{@plan.breakers[found.breaker].name}`"
+  problem = if outer == inner {
+    "names {breaker} twice; declare a second breaker for one use"
+  } else {
+    "can lead to the call on line {@plan.calls[inner].line}, and both name {breaker};"
+      + " declare a second breaker for one of them"
+  }
+
+  fail @tokens.error(@call_offsets[inner], "the call on line {@plan.calls[outer].line} {problem}")
 }

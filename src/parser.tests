@@ -9,7 +9,8 @@ test "services may be called before they're declared" {
   plan = parse(`service web { work 2s call db-1 } service db-1 {} scenario s { request web }`)
   expect plan.services
     == [Service { name: "web", steps: [:work(2000), :call(0)] }, Service { name: "db-1" }]
-  expect plan.calls == [Call { caller: 0, callee: 1 }, Call { caller: none, callee: 0 }]
+  expect plan.calls
+    == [Call { caller: 0, callee: 1, line: 1 }, Call { caller: none, callee: 0, line: 1 }]
 }
 
 test "a scenario has requests and faults" {

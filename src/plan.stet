@@ -22,7 +22,7 @@ pub type ParallelCalls = List<Size> where it.size > 0
 
 // One place in the file where a service, or a scenario's client, calls a service. Each layer
 // wraps the ones before it.
-pub data Call { caller: Size?, callee: Size, layers: List<Layer> = [] }
+pub data Call { caller: Size?, callee: Size, line: Int, layers: List<Layer> = [] }
 
 pub data Layer { policy: Policy, line: Int }
 

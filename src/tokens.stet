@@ -28,11 +28,7 @@ pub fn Tokens.offset(edit self) -> Size {
   @input.offset()
 }
 
-// Returns the line of the next token.
-pub fn Tokens.line(edit self) -> Int {
-  at = @offset()
-  @lines.line_at(at)
-}
+pub fn Tokens.line_at(self, offset: Size) -> Int { @lines.line_at(offset) }
 
 pub fn Tokens.is_at_end(edit self) -> Bool { @input.skip_to_token() is none }
 

@@ -82,6 +82,14 @@ scenario s { request db
 }
 END
 
+try 'breakers that are shared at many levels' 'became 1 call,' <<'END'
+* breaker bI { failures 1 cooldown 1s trials 1 }
+* service sI { call sJ | breaker bI }  service tI { call db | breaker bI }
+service s200000 {}
+service db {}
+scenario s { request db }
+END
+
 try 'policies to blame' '200,000 of them extra' <<'END'
 service db { work 2ms }
 scenario s {
