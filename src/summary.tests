@@ -81,3 +81,38 @@ test "the policy that led to the most calls is listed first" {
     the client -> db   retry 2     3               2       0   0ms
     """)
 }
+
+test "rows for two calls that use one named policy say which call they're for" {
+  text = """
+    policy p = timeout 50ms | retry 2
+    service checkout \{
+      call stock | p
+      work 5ms
+      call stock | p
+      call prices | p
+    }
+    service stock \{ work 20ms }
+    service prices \{ work 20ms }
+    scenario twice \{
+      request checkout
+      slow stock by 100ms until 10ms
+      slow stock by 100ms from 70ms until 130ms
+      slow prices by 200ms until 200ms
+    }
+    """
+  expect summarized(text) == """
+    CALL                        POLICY   LINE  EXTRA ATTEMPTS  LED TO   WORK
+    checkout -> stock (line 5)  retry 2     1               2       0  120ms
+    checkout -> stock (line 3)  retry 2     1               1       0   20ms
+    checkout -> prices          retry 2     1               1       0   20ms
+
+    SERVICE   CALLS  KEPT RUNNING   WORK  WASTED  TOO LATE
+    checkout      1             0    5ms     0ms       0ms
+    stock         5             3  340ms   300ms     150ms
+    prices        2             1  220ms   200ms     150ms
+
+    1 request (1 ok) became 8 calls, 4 of them extra.
+    Of 565ms of work, 500ms was wasted.
+    4 calls kept running after a caller gave up, for 300ms of that work. All was quiet at 395ms.
+    """
+}
