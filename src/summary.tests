@@ -1,4 +1,6 @@
+import random { Rng }
 import ./parser
+import ./plan { Site }
 import ./simulation
 
 fn summarized(text: Str) -> Text {
@@ -115,4 +117,49 @@ test "rows for two calls that use one named policy say which call they're for" {
     Of 565ms of work, 500ms was wasted.
     4 calls kept running after a caller gave up, for 300ms of that work. All was quiet at 395ms.
     """
+}
+
+// The named policies share lines, and two of them differ only in what the table doesn't show.
+fn draw_calls(edit rng: Rng, keyword: Str, callees: [Str]) -> Text {
+  policies = ["p", "q", "r", "p | p", "p | r", "s", "retry 1"]
+  var text = ""
+  for _ in 0..rng.between(1, 4) {
+    text += "{keyword} {callees[rng.below(callees.size)]} | {policies[rng.below(policies.size)]}"
+    text += if rng.chance(0.8) { "\n" } else { " " }
+  }
+
+  text
+}
+
+fn plain_heading(plan: Plan, site: Site) -> List<Text> {
+  layer = plan.layer(site)
+  :retry(retry) = layer.policy else panic("only retries are drawn")
+  call = "{plan.caller_name(site.call)} -> {plan.callee_name(site.call)}"
+  [call, "retry {retry.limit}", "{layer.line}"]
+}
+
+test "a row adds its call's line just when another call's row would look the same" (seed: u32) {
+  var rng = random.new(seed)
+  plan = parser.parse("""
+    policy p = retry 1  policy q = retry 1 backoff 1ms  policy r = retry 2
+    policy s = retry 1
+    service db \{} service cache \{}
+    service web \{ parallel \{ {draw_calls(edit rng, "call", ["db", "cache"])} } }
+    service api \{ parallel \{ {draw_calls(edit rng, "call", ["db"])} } }
+    scenario s \{ {draw_calls(edit rng, "request", ["web", "api", "db"])} down db  down cache }
+    """)
+  totals = Totals(plan, Audit(simulation.run(plan, plan.scenarios[0])))
+  sites = totals.by_policy.keys()
+  expected = sites.map(site => {
+    var heading = plain_heading(plan, site)
+    if sites.any(other => other.call != site.call and plain_heading(plan, other) == heading) {
+      heading[0] += " (line {plan.calls[site.call].line})"
+    }
+
+    heading.join(" ")
+  })
+
+  // The last three words of a row are its counts and its work.
+  rows = policy_table(plan, totals).lines()[1..].map(row => row.words().list())
+  expect rows.map(words => words[..words.size - 3].join(" ")).sorted() == expected.sorted()
 }
