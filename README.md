@@ -114,6 +114,7 @@ Nothing is ever canceled. A service looks at its deadline when a call arrives an
 
 - A row of the tree is one attempt, as its caller saw it. It ended `ok`, `down` (a scripted outage), `failed` (a call further down did), `timed out` or `blocked` (by a breaker). It's `ignored` if the caller had already taken a backup's answer, or seen a parallel call fail.
 - An extra call is blamed on the nearest retry or backup above it. EXTRA ATTEMPTS are those that the policy sent itself. LED TO counts the first attempts that they made further down, and WORK is the work of both.
+- LINE is where the policy is written, which for a named policy is in its declaration. If rows for different calls would have the same CALL, POLICY and LINE, each adds its call's own line, as in `checkout -> stock (line 5)`. Calls or policies that share a line may still look alike.
 - A service's WORK is its `work` steps and scripted delays, and not its waits for others. It's WASTED unless its answer went into a request that succeeded. TOO LATE is the part that was done after any caller above it had given up, and KEPT RUNNING counts the calls that were still going then, or began later.
 
 ## What's proved, and what's tested

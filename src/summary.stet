@@ -2,7 +2,7 @@
 import unicode
 import ./audit { Audit }
 import ./millis { show }
-import ./plan { Plan }
+import ./plan { Plan, Site }
 import ./simulation { BreakerChange }
 import ./spans { Outcome }
 import ./totals { Totals }
@@ -18,20 +18,48 @@ pub fn sections(plan: Plan, audit: Audit, changes: [BreakerChange]) -> List<Text
   parts
 }
 
+// The first three columns of a row in the policy table.
+data Label { call: Text, policy: Text, line: Int }
+
+fn Label.new(plan: Plan, site: Site) -> Label {
+  layer = plan.layer(site)
+  Label {
+    call: "{plan.caller_name(site.call)} -> {plan.callee_name(site.call)}",
+    policy: match layer.policy {
+      :retry(retry) => "retry {retry.limit}"
+      :backup(backup) => "backup {backup.limit}"
+      :timeout(_) | :breaker(_) => panic("a policy that makes no extra attempts was blamed")
+    },
+    line: layer.line,
+  }
+}
+
+// Returns the labels that rows for different calls have in common.
+fn shared_labels(plan: Plan, sites: [Site]) -> Set<Label> {
+  var first_calls = Map<Label, Size>(), shared = Set<Label>()
+  for site in sites {
+    label = Label(plan, site)
+    if first_calls.get_or_insert(label, site.call) != site.call { shared.add(label) }
+  }
+
+  shared
+}
+
 // Lists the worst first.
 fn policy_table(plan: Plan, totals: Totals) -> Text {
+  shared = shared_labels(plan, totals.by_policy.keys())
   var rows: List<List<Text>> = [["CALL", "POLICY", "LINE", "EXTRA ATTEMPTS", "LED TO", "WORK"]]
   for entry in totals.by_policy.entry_list().sorted_by(each => -each.value.load.calls) {
     (site, extras) = (entry.key, entry.value)
-    layer = plan.layer(site)
+    label = Label(plan, site)
     rows.push([
-      "{plan.caller_name(site.call)} -> {plan.callee_name(site.call)}",
-      match layer.policy {
-        :retry(retry) => "retry {retry.limit}"
-        :backup(backup) => "backup {backup.limit}"
-        :timeout(_) | :breaker(_) => panic("a policy that makes no extra attempts was blamed")
+      if shared.has(label) {
+        "{label.call} (line {plan.calls[site.call].line})"
+      } else {
+        label.call
       },
-      "{layer.line}",
+      label.policy,
+      "{label.line}",
       extras.attempts.with_commas(),
       (extras.load.calls - extras.attempts).with_commas(),
       show(extras.load.work),

@@ -97,6 +97,14 @@ scenario s {
 }
 END
 
+try 'calls that share a policy to blame' 'db (line 200003)' --summary <<'END'
+policy p = backup 1 after 1ms
+service db { work 2ms }
+scenario s {
+* request db at Is | p
+}
+END
+
 try 'scenarios' '== case_199999 ==' --scenario case_199999 <<'END'
 service db {}
 * scenario case_I { request db }
