@@ -1,9 +1,7 @@
 # Notes
 
 ## Open questions
-- **Does an open breaker stop the retries that it wraps?** We say no. A breaker decides once about all that it wraps, so in `retry 3 | breaker b` a call that was let in keeps retrying after `b` opens, and one trial call may be four attempts. In `breaker b | retry 3`, every attempt has to get past `b`. That difference is one of the things that the tool is for.
-- **Does giving up cancel anything?** We say no. A service learns only its deadline, and looks at it between steps. Work that has begun runs to its end, and an attempt that lost to a backup carries on until it's done or its deadline passes. So do the caller's own policies around that attempt, or around a parallel call whose step has failed: in `backup 3 after 50ms | backup 1 after 5ms`, a client that had its answer at 15ms may send three more copies. The alternative is that a caller sends nothing more once it has moved on.
-- **Is a retry or a backup that's due after 2^63 - 1 ms an error, if it would never be sent?** We say yes. The alternative is to leave it out, like any other that comes too late.
+None.
 
 ## Rules that must always hold
 1. An inherited deadline is never later than its parent's.
@@ -19,17 +17,20 @@
 11. A file that's refused for its breakers really has two such uses of one.
 
 ## Other rules that a user would notice
+- A breaker decides once about all that it wraps. So in `retry 3 | breaker b` a call that was let in keeps retrying after `b` opens, and one trial call may be four attempts. In `breaker b | retry 3`, every attempt has to get past `b`.
+- Giving up cancels nothing. A service learns only its deadline, and looks at it between steps. Work that has begun runs to its end, and an attempt that lost to a backup carries on until it's done or its deadline passes. So do the caller's own policies around that attempt, or around a parallel call whose step has failed: in `backup 3 after 50ms | backup 1 after 5ms`, a client that had its answer at 15ms may send three more copies.
 - The network takes no time, and a service handles any number of calls at once without slowing down. Only the script makes it slow.
 - A fault applies to the calls that arrive from its `from` up to, but not at, its `until`. It doesn't touch a call that arrived earlier.
 - Scripted delays that overlap add up, and come before a service's first step. A service that's both slow and down fails after the delay.
 - A service that heeds deadlines answers `timed out`, with no work, to a call whose deadline has already passed. It also answers `timed out`, and not `failed`, if one of its calls fails exactly at the deadline.
 - A breaker counts every outcome but `ok` as a failure, including a timeout that was set outside it. A retry treats `blocked` like any other failure.
+- A timeout that makes a retry give up, because the backoff is longer still, isn't idle. Without it, the run would last until that retry.
 - A trial call that never times out keeps its breaker open until it ends.
 - The check for a breaker inside itself covers every service, even one that nothing calls, but not a named policy that no call uses. Its message gives one pair of calls, and points at the inner one.
 - A call's line is that of its word `call` or `request`.
 - A count is at least 1, and a timeout or a cooldown at least 1ms. A file needs a scenario, and a scenario needs a request.
 - A name begins with an ASCII letter, and goes on with those, digits, `_`, `-` and `.`. Line breaks only end comments.
-- If a time or a total would pass 2^63 - 1 ms, the scenario is an error, even if it's the time of a retry or a backup that would have come too late to be sent. The reports before it are still printed, and later scenarios aren't run.
+- A time too large to count is an error. If a time or a total would pass 2^63 - 1 ms, the scenario fails, even if it's the time of an idle policy, or of a retry or a backup that would have come too late to be sent. The reports before it are still printed, and later scenarios aren't run.
 
 ### The order within an instant
 Things happen one at a time. After each, the next is of the first kind here that has any waiting:
@@ -40,7 +41,7 @@ Things happen one at a time. After each, the next is of the first kind here that
 4. A caller stops waiting at its deadline, a service that has run out of time answers `timed out`, or a backup or any other retry is sent. These go in tree order, as one kind.
 5. A new request arrives. These go in the file's order.
 
-Each is followed through before the next. An outcome goes up through policies, breakers and callers, as far as it settles anything. A service that's free to go on begins its next step. A call goes through all of its policies, from the outermost in, and is sent or blocked. A parallel step does that for each of its calls, as they're written. Only what's in the list has to wait, but a service that's reached after its deadline answers at once.
+Each is followed through before the next. An outcome goes up through policies, breakers and callers, as far as it settles anything. A service that's free to go on begins its next step. A call goes through all of its policies, from the outermost in, and is sent or blocked. A parallel step does that for each of its calls in turn, as they're written, even after one is blocked. Only what's in the list has to wait, but a service that's reached after its deadline answers at once.
 
 In tree order, the earlier request comes first. Within a service the earlier step does, within a parallel step the call that's written first, and within a retry or a backup the earlier copy. Each brings along all that it led to, including the copies that policies inside it made. All that a call, a service or a policy led to comes before its own timeout, retry or backup.
 

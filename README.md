@@ -110,6 +110,8 @@ A breaker can't wrap itself, since it would block its own trial. A file is refus
 
 Nothing is ever canceled. A service looks at its deadline when a call arrives and between steps, and stops waiting for others when it passes, but `work` or a scripted delay that has begun runs to its end. A service that `ignores deadlines` passes its deadline on, and obeys only its own timeouts.
 
+The calls of a parallel step go in the order in which they're written, and a policy that does nothing changes nothing but deadlines. [NOTES.md](NOTES.md#the-order-within-an-instant) gives the whole order of what happens at one instant.
+
 ## The report
 
 - A row of the tree is one attempt, as its caller saw it. It ended `ok`, `down` (a scripted outage), `failed` (a call further down did), `timed out` or `blocked` (by a breaker). It's `ignored` if the caller had already taken a backup's answer, or seen a parallel call fail.
@@ -130,8 +132,9 @@ It's only tested that a run finishes, that its record has the calls and the poli
 - A breaker opens on its declared failures in a row. It then admits nothing during its cooldown, and no more than its declared trials after that, until one of them fails or all have passed. It blocks nothing else, the result of a call from before its last change doesn't affect it, and it reports each change as what it was. That the simulation asks it, obeys it and tells it each result is only tested. A breaker admits all that it wraps as one call, so the retries and backups inside it are sent even while it's open.
 - A retry or a backup is allowed exactly when it's within its count and can start in time, and it's due after exactly its backoff, doubled if declared, or its delay. If that time is too large to count, it's an error. That the simulation counts the attempts rightly, and sends the next one then, is only tested.
 - The totals count each call and its work once, overall and across the services, and each extra call once across the policies. Working out a call's work and blame, which row it goes in, and what was wasted, too late or kept running, is only tested.
-- The clock never runs backward, and passes over no event.
+- The clock never runs backward, and passes over no event. The order within an instant is only tested.
+- If the search for a breaker inside itself finds one, then one call names it twice, or a call that names it leads to another that does. The search checks each step between them as it goes, and would panic if there were none to take. That it misses none, and that the message has the right lines, is only tested.
 
 **Checked on every run:** nothing is scheduled in the past.
 
-**How the rest is tested.** Random files, with and without breakers, are compared with a separate plain model. That covers each attempt's place in the tree, its times, deadline, outcome, blame and work, whether it was ignored or a trial, each change of a breaker, and the totals. The model takes from the run which of two concurrent calls went first at the same instant. It also supposes the run's breaker verdicts, and then checks each against a plain breaker of its own. The faults that a call meets are compared with a plain search of the script. The parser, the options and the printed report are tested on examples, and speed on files that repeat each part of the language 200,000 times.
+**How the rest is tested.** Random files, with and without breakers, are compared with a separate plain model. That covers each attempt's place in the tree, its times, deadline, outcome, blame and work, whether it was ignored or a trial, each change of a breaker, and the totals. The model takes from the run which of two concurrent calls went first at the same instant. It also supposes the run's breaker verdicts, and then checks each against a plain breaker of its own. The order of ties is tested apart from the model: each of its rules has an example, parallel calls in random files have to keep their written order, and adding or removing idle policies has to leave their reports the same, but for deadlines. Which files are refused for their breakers, and which rows add their call's line, are compared with plain searches of every pair. The faults that a call meets are compared with a plain search of the script. The parser, the options and the printed report are tested on examples, and speed on files that repeat each part of the language 200,000 times.

@@ -1,5 +1,5 @@
-// The rules don't say which of two concurrent calls goes first at the same instant. So the model
-// asks how a run settled that. It takes no time and no outcome from here.
+// The model has no events, so it asks a run which of two concurrent calls went first at the same
+// instant. It takes no time and no outcome from here. That order has tests of its own.
 import ./spans { Span }
 
 // A time, and a place among all that happened then.
