@@ -5,6 +5,7 @@ import ./nesting
 import ./plan { Call, Effect, Fault, Layer, NamedBreaker, Plan, Scenario, Service, Step, Traffic }
 import ./policies { Backup, Policy, Retry }
 import ./tokens { Tokens }
+import ./workers { Capacity }
 
 const built_in_policies: List<Text> = ["timeout", "retry", "backup", "breaker"]
 
@@ -62,9 +63,29 @@ fn Parser.service(edit self) {
     service.heeds_deadline = false
   }
 
+  service.capacity = @capacity()
   @tokens.symbol("\{")
   while not @tokens.eat_symbol("}") { service.steps.push(@step(id)) }
   @plan.services[id] = service
+}
+
+fn Parser.capacity(edit self) -> Capacity? {
+  at = @tokens.offset()
+  if @tokens.eat("queue") { fail @tokens.error(at, "`queue` needs `workers` before it") }
+  if @tokens.eat("newest") {
+    fail @tokens.error(at, "`newest first` needs `workers` before it")
+  }
+
+  if not @tokens.eat("workers") { return none }
+
+  var capacity = Capacity { workers: @tokens.count() }
+  if @tokens.eat("queue") { capacity.queue = @tokens.count_or_zero() }
+  if @tokens.eat("newest") {
+    @tokens.keyword("first")
+    capacity.is_newest_first = true
+  }
+
+  capacity
 }
 
 fn Parser.step(edit self, service: Size) -> Step {

@@ -111,6 +111,38 @@ test "a named policy stands for its layers, which keep their own lines" {
   expect problem("policy retry = timeout 1s") == "1:8: there's already a policy named `retry`"
 }
 
+fn capacity_of(clauses: Str) -> Capacity? {
+  parse("service a {clauses} \{} scenario s \{ request a }").services[0].capacity
+}
+
+test "a service may declare workers, and then its queue's size and order" {
+  expect capacity_of("") is none
+  expect capacity_of("workers 1") == Capacity { workers: 1 }
+  expect capacity_of("workers 2 queue 0") == Capacity { workers: 2, queue: 0 }
+  expect capacity_of("workers 3 newest first") == Capacity { workers: 3, is_newest_first: true }
+  expect capacity_of("ignores deadlines workers 4 queue 20 newest first")
+    == Capacity { workers: 4, queue: 20, is_newest_first: true }
+}
+
+test "a queue needs workers, and the clauses come in one order" {
+  expect problem(`service db queue 5 { work 10ms }`) == "1:12: `queue` needs `workers` before it"
+  expect problem(`service db queue 5 workers 1 {}`) == "1:12: `queue` needs `workers` before it"
+  expect problem(`service db newest first {}`) == "1:12: `newest first` needs `workers` before it"
+  expect problem(`service db workers 0 {}`) == "1:20: a count has to be at least 1"
+  expect problem(`service db workers 1 queue -1 {}`) == "1:28: expected a count, but found `-1`"
+  expect problem(`service db workers 1 newest {}`) == "1:29: expected `first`, but found `\{`"
+  expect problem(`service db workers 1 newest first queue 1 {}`)
+    == "1:35: expected `\{`, but found `queue`"
+  expect problem(`service db workers 1 ignores deadlines {}`)
+    == "1:22: expected `\{`, but found `ignores`"
+}
+
+test "the words for workers and queues can still be names" {
+  name = each("workers", "queue", "newest", "first", "rejected")
+  text = "policy {name} = retry 1  service {name} workers 1 queue 1 \{}"
+  expect problem("{text} scenario {name} \{ request {name} | {name} }") == "accepted"
+}
+
 test "a damaged file is read or refused, without a panic" (seed: u32, position: u16, byte: u8?) {
   var input = random_plans.write(seed, has_breakers: true).into_bytes()
   index = Int(position) % input.size

@@ -2,6 +2,7 @@
 import ./breaker { Limits }
 import ./millis { Millis }
 import ./policies { Policy }
+import ./workers { Capacity }
 
 pub type Count = Int where it >= 1
 
@@ -13,7 +14,12 @@ pub data Plan {
   scenarios: List<Scenario> = [],
 }
 
-pub data Service { name: Text, heeds_deadline: Bool = true, steps: List<Step> = [] }
+pub data Service {
+  name: Text,
+  heeds_deadline: Bool = true,
+  capacity: Capacity? = none,  // none if it handles any number of calls at once
+  steps: List<Step> = [],
+}
 
 pub type Step = work(Millis) | call(Size) | parallel(ParallelCalls)
 

@@ -50,13 +50,17 @@ pub fn Tokens.name(edit self, what: Str) -> Word {
 }
 
 pub fn Tokens.count(edit self) -> Count {
+  at = @offset()
+  Count.of(@count_or_zero()) else fail @error(at, "a count has to be at least 1")
+}
+
+pub fn Tokens.count_or_zero(edit self) -> Int {
   word = @number("a count")
   if not word.text.bytes.all(c => c.is_digit()) {
     fail @error(word.at, "expected a count, but found `{word.text}`")
   }
 
-  number = word.text.to_int() else fail @too_large(word)
-  Count.of(number) else fail @error(word.at, "a count has to be at least 1")
+  word.text.to_int() else fail @too_large(word)
 }
 
 pub fn Tokens.duration(edit self) -> Millis {

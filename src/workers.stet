@@ -3,8 +3,10 @@ import ./budget { Budget }
 import ./millis { Millis }
 import ./plan { Count }
 
+pub type QueueLimit = Int where it >= 0
+
 // With no `queue`, any number of calls can wait.
-pub data Capacity { workers: Count, queue: Int? = none, is_newest_first: Bool = false }
+pub data Capacity { workers: Count, queue: QueueLimit? = none, is_newest_first: Bool = false }
 
 pub type Admission = begins | waits | rejected
 
