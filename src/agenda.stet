@@ -15,7 +15,7 @@ pub type Agenda<T> {
   due: List<Entry<T>> = [],  // those that were waiting for this instant, with the next one last
   fresh: Heap<Entry<T>>,     // those that were added during it
   later: Heap<Entry<T>>,
-  added: Int = 0,
+  pub readonly added: Int = 0,
 }
   claim is_heap(@later.items(), (a, b) => is_sooner(a, b))
 

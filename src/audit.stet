@@ -85,7 +85,7 @@ pub fn Audit.new(run: Run) -> Audit {
         }
       }
       :work(_) => audit.attempt(context.owner).add_work(span)
-      :request(_) | :parallel(_) => {}
+      :request(_) | :wait(_) | :parallel(_) => {}
     }
 
     contexts.push(context)
@@ -122,7 +122,8 @@ fn abandonment(quitter: Span) -> Abandonment {
     :attempt(timed_out) => timed_out
     :policy(backup) => backup.call
     :parallel(calls) => calls[0]
-    :request(_) | :serve(_) | :work(_) => panic("a span that can't give up ended before its child")
+    :request(_) | :serve(_) | :wait(_) | :work(_) =>
+      panic("a span that can't give up ended before its child")
   }
 
   Abandonment { at: quitter.end().at, call }

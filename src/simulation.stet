@@ -11,6 +11,7 @@ import ./plan { Count, Plan, Scenario, Site }
 import ./spans { Outcome, Spans, Task }
 import ./time_limits { keeps_time_limits }
 import ./timeline { Timeline }
+import ./workers { Pool }
 
 pub data Run {
   spans: Spans,
@@ -25,6 +26,7 @@ pub data TooManyCalls { limit: Count }
 
 type Event =
   | start(span: Size)
+  | got_worker(span: Size)
   | work_done(span: Size)
   | retry_due(span: Size, site: Site, round: Int)
   | backup_due(span: Size, site: Site)
@@ -37,6 +39,7 @@ type Progress {
   children: Size = 0,
   heard: Size = 0,  // how many of the children have ended
   pass: Pass? = none,
+  began_at: Millis? = none,  // when a service began on the call, after any wait for a worker
 }
 
 type Simulation {
@@ -51,6 +54,7 @@ type Simulation {
   lineage: Lineage,
   progress: List<Progress> = [],         // by the span's id
   breakers: Map<Size, Breaker> = Map(),  // just those that this scenario has used
+  pools: Map<Size, Pool> = Map(),        // the same, by the service's id
   verdicts: Map<Size, Verdict> = Map(),
   changes: List<BreakerChange> = [],
 }
@@ -100,11 +104,12 @@ pub fn run(plan: Plan, scenario: Scenario, max_calls: Count? = none) -> Run {
 }
 
 // Orders the events at one instant, with the kinds numbered as in NOTES.md. Kind 0 takes a call
-// through all of its policies before anything else happens. A rank mustn't depend on a span's
-// depth, or on how many events came before, since an idle policy changes those.
+// through all of its policies before anything else happens. The order mustn't depend on a span's
+// depth, or on how many events lie between two, since an idle policy changes those.
 fn Simulation.rank(self, at: Millis, event: Event) -> Rank {
   match event {
-    :start(id) if @spans.all[id].task is :serve(_) => Rank { kind: 1, number: id }
+    :start(id) if @spans.all[id].task is :serve(_) => Rank { kind: 1, number: @agenda.added }
+    :got_worker(_) => Rank { kind: 1, number: @agenda.added }
     :start(span) => Rank { kind: 0, span }
     :work_done(span) => Rank { kind: 2, span }
     :retry_due(span, _, round) if at == @spans.all[span].started_at => Rank {
@@ -136,7 +141,7 @@ fn Simulation.handle(edit self, event: Event) {
 
   match event {
     :start(id) => if @start(id) is some(outcome) { @finish(id, outcome) }
-    :work_done(id) => @finish(id, :ok)
+    :got_worker(id) | :work_done(id) => @finish(id, :ok)
     :retry_due(id, site, round) => {
       @round = round
       @launch(id, site)
@@ -199,13 +204,27 @@ fn Simulation.finish(edit self, first: Size, first_outcome: Outcome) {
   claim if succeeds { @is_on_track(apart_from: none) }
 
   var id = first, outcome = first_outcome
-  while @spans.end(id, outcome, @agenda.now) is some(parent) {
+  while @end(id, outcome) is some(parent) {
     invariant @is_on_track(apart_from: id)
 
     @progress[parent].heard += 1
     outcome = @hear(parent, outcome) else return
     id = parent
   }
+}
+
+// A span gives up its place in a queue, or its worker, before its parent is told how it ended.
+fn Simulation.end(edit self, id: Size, outcome: Outcome) -> Size? {
+  match @spans.all[id].task {
+    :wait(service) => @pool(service).leave(id)
+    :serve(service) if @has_worker(id, service) => {
+      next = @pool(service).release(@agenda.now)
+      if next is some(wait) { @schedule(@agenda.now, :got_worker(wait)) }
+    }
+    else => {}
+  }
+
+  @spans.end(id, outcome, @agenda.now)
 }
 
 fn Simulation.start(edit self, id: Size) -> Outcome? {
@@ -219,7 +238,8 @@ fn Simulation.start(edit self, id: Size) -> Outcome? {
     :request(call) => @open_call(id, call)
     :policy(site) => if @admit(id, site) { @launch(id, site) } else { return :blocked }
     :attempt(call) => @send(id, call)
-    :serve(service) => return @start_serving(id, service)
+    :serve(service) => return @receive(id, service)
+    :wait(service) => return @ask_for_worker(id, service)
     :work(duration) => @schedule(@after(duration), :work_done(id))
     :parallel(calls) => {
       // It starts again for each call, once the one before has been sent. So its attempts are
@@ -243,10 +263,15 @@ fn Simulation.hear(edit self, id: Size, outcome: Outcome) -> Outcome? {
   match @spans.all[id].task {
     :request(_) | :attempt(_) => outcome
     :policy(site) => @hear_in_policy(id, site, outcome)
+    :serve(service) if @progress[id].began_at is none => if outcome is :ok {
+      @start_serving(id, service)
+    } else {
+      outcome
+    }
     :serve(service) if outcome is :ok => @take_step(id, service)
     :serve(_) => if @has_time(id) { :failed } else { @time_out(id) }
     :parallel(_) => if outcome is not :ok or @has_heard_all(id) { outcome } else { none }
-    :work(_) => panic("work has no children")
+    :wait(_) | :work(_) => panic("waits and work have no children")
   }
 }
 
@@ -328,7 +353,38 @@ fn Simulation.count_call(edit self) {
   if @max_calls is some(limit) and @calls > limit { fail TooManyCalls { limit } }
 }
 
-// A service meets the faults that are in force as the call arrives. Their delays come first.
+// A call that arrives too late needs no worker.
+fn Simulation.receive(edit self, id: Size, service: Size) -> Outcome? {
+  if not @has_time(id) { return :timed_out }
+  if @plan.services[service].capacity is none { return @start_serving(id, service) }
+  @open(id, :wait(service))
+  none
+}
+
+fn Simulation.pool(edit self, service: Size) -> edit Pool {
+  capacity = @plan.services[service].capacity else panic("a service without workers has no pool")
+  @pools.get_or_insert(service, Pool(capacity))
+}
+
+fn Simulation.ask_for_worker(edit self, id: Size, service: Size) -> Outcome? {
+  budget = @spans.all[id].budget
+  match @pool(service).admit(id, budget) {
+    :begins => :ok
+    :rejected => :rejected
+    :waits => {
+      if budget.cutoff is some(cutoff) { @schedule(cutoff, :cutoff(id)) }
+      none
+    }
+  }
+}
+
+fn Simulation.has_worker(self, id: Size, service: Size) -> Bool {
+  @plan.services[service].capacity is not none
+    and @progress[id].began_at is not none
+    and @spans.is_open(id)
+}
+
+// A call meets the faults that are in force as it begins. Their delays come first.
 fn Simulation.start_serving(edit self, id: Size, service: Size) -> Outcome? {
   proved require not @is_attempt(id)
   proved require @is_on_track(apart_from: id)
@@ -336,7 +392,9 @@ fn Simulation.start_serving(edit self, id: Size, service: Size) -> Outcome? {
     @is_on_track(apart_from: if result is none { none } else { id })
   }
 
-  if not @has_time(id) { return :timed_out }
+  require @has_time(id)
+
+  @progress[id].began_at = @agenda.now
   delay = @timeline.delay(service, @agenda.now)
   if delay == 0 { return @take_step(id, service) }
   @open(id, :work(delay))
@@ -350,7 +408,8 @@ fn Simulation.take_step(edit self, id: Size, service: Size) -> Outcome? {
     @is_on_track(apart_from: if result is none { none } else { id })
   }
 
-  if @timeline.is_down(service, @spans.all[id].started_at) { return :down }
+  began_at = @progress[id].began_at else panic("a service took a step before it began")
+  if @timeline.is_down(service, began_at) { return :down }
   step = @plan.services[service].steps.get(@progress[id].next_step) else return :ok
   if not @has_time(id) { return @time_out(id) }
 

@@ -250,3 +250,111 @@ test "retries at the instant of their first try take turns, whichever failed soo
   expect served(services, "request web  down cache  down b").map(line => line.cut(' ').0).join(" ")
     == "web a b cache a cache b a cache b"
 }
+
+// When each call to a service with workers arrived, and how its wait for one ended.
+fn waits(services: Str, script: Str) -> List<Text> {
+  describe(services, script, (plan, task) => {
+    :wait(service) = task else return none
+    plan.services[service].name
+  })
+}
+
+const one_worker = `service db workers 1 { work 10ms } `
+const one_place = `service db workers 1 queue 1 { work 10ms } `
+
+test "a worker is held through delays, work and calls, even after its caller has given up" {
+  services = `service web ignores deadlines workers 1 { work 5ms call db } `
+    + `service db ignores deadlines { work 10ms }`
+  expect waits(services, "request web | timeout 1ms  request web  slow web by 100ms")
+    == ["web 0-0 ok", "web 0-115 ok"]
+}
+
+test "a worker is free once its service has answered, though a call that it made runs on" {
+  services = `service web workers 1 { call db | timeout 5ms } service db { work 1s }`
+  expect waits(services, "request web times 2 every 0ms") == ["web 0-0 ok", "web 0-5 ok"]
+}
+
+test "a rejection is a failure to a retry, a breaker and a calling service" {
+  script = "request db times 2 every 0ms  request web | retry 9 | timeout 1s"
+  expect served(fuse + one_place + `service web { call db | breaker fuse }`, script).first_items(7)
+    == [
+      "db 0-10 ok", "db 0-20 ok", "web 0-0 failed", "db 0-0 rejected", "web 0-0 failed",
+      "db 0-0 rejected", "web 0-0 failed",
+    ]
+}
+
+test "a call that arrives too late neither waits, is rejected nor frees a worker" {
+  services = one_place + `service web ignores deadlines { work 5ms call db }`
+  script = "request db times 2 every 0ms  request web | timeout 1ms"
+  expect served(services, script)
+    == ["db 0-10 ok", "db 0-20 ok", "web 0-5 failed", "db 5-5 timed out"]
+  expect waits(services, script) == ["db 0-0 ok", "db 0-10 ok"]
+}
+
+test "a call meets the faults that are in force when it gets its worker" {
+  script = "request db times 3 every 0ms  slow db by 5ms until 1ms  down db from 20ms until 26ms"
+  expect served(one_worker, script) == ["db 0-15 ok", "db 0-25 ok", "db 0-25 down"]
+}
+
+test "a call expires at its deadline, though its caller ignores that" {
+  services = one_worker + `service web ignores deadlines { call db }`
+  expect served(services, "request db  request web | timeout 4ms")
+    == ["db 0-10 ok", "web 0-4 failed", "db 0-4 timed out"]
+}
+
+test "a call can't get a worker as it expires, so a newcomer does" {
+  services = one_place + `service web { work 10ms call db }`
+  expect waits(services, "request db  request db | timeout 10ms  request web")
+    == ["db 0-0 ok", "db 0-10 timed out", "db 10-10 ok"]
+}
+
+test "a call that expires fills the queue until its turn among the timeouts" {
+  services = one_place + `service web { work 5ms call db }`
+  expect waits(services, "request db  request db | timeout 5ms  request web  request db at 5ms")
+    == ["db 0-0 ok", "db 0-5 timed out", "db 5-5 rejected", "db 5-10 ok"]
+}
+
+test "calls expire in the tree's order, along with other timeouts" {
+  services = one_worker + `service slow { work 1s }`
+  script =
+    "request db  request slow | timeout 5ms  request db | timeout 5ms  request slow | timeout 5ms"
+  expect endings(services, script)
+    == "slow 0-5 timed out, db 0-5 timed out, slow 0-5 timed out, db 0-10 ok"
+}
+
+test "a worker goes to a waiting call, and not to one that the answer leads to" {
+  services = `service web { call db call db } service db workers 1 newest first { work 10ms }`
+  expect waits(services, "request web  request db") == ["db 0-0 ok", "db 0-10 ok", "db 10-20 ok"]
+}
+
+test "a call that's handed a worker begins ahead of the calls that the answer leads to" {
+  services =
+    `service web { call db call cache } service db workers 1 { work 10ms } service cache {}`
+  expect endings(services, "request web  request db  down db from 10ms")
+    == "db 0-10 ok, db 0-10 down, cache 10-10 ok, web 0-10 ok"
+}
+
+// At 10ms, the first request sends `cache` and then `log`. The answer from `cache` ends `db`.
+test "a call that's handed a worker begins after the calls that were already sent" {
+  services = `service db workers 1 { work 10ms parallel { call cache call log } } `
+    + `service cache {} service log {}`
+  expect endings(services, "request db times 2 every 0ms  down cache  down db from 10ms")
+    == "cache 10-10 down, db 0-10 failed, log 10-10 ok, db 0-10 down"
+}
+
+test "workers that one answer frees begin their calls from the innermost out" {
+  services = one_worker + `service web workers 1 { call db }`
+  script = "request web times 2 every 0ms  request db at 1ms  down web from 10ms  down db from 10ms"
+  expect endings(services, script) == "db 0-10 ok, web 0-10 ok, db 1-10 down, web 0-10 down"
+}
+
+test "a caller's next call reaches a breaker before a call that's handed its worker begins" {
+  services = """
+    breaker fuse \{ failures 1 cooldown 5ms trials 1 }
+    service web \{ call db  call cache | breaker fuse }
+    service db workers 1 \{ call log | breaker fuse  work 10ms }
+    service cache \{ work 1ms } service log \{}
+    """
+  script = "request web  request db  request cache | breaker fuse  down cache until 1ms"
+  expect requests(services, script) == ["web 0-11 ok", "db 0-10 failed", "cache 0-0 down"]
+}

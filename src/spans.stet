@@ -10,15 +10,18 @@ pub table Outcome | label: Str {
   failed          | "failed"
   timed_out       | "timed out"
   blocked         | "blocked"
+  rejected        | "rejected"
 }
 
 // What a span does. A call has a span for each of its policies, from the outermost in. Below those
 // are its attempts. An attempt is the caller's wait, and the `serve` below it is the callee's side.
+// If the callee declares workers, that begins with a `wait` for one, which may take no time.
 pub type Task =
   | request(call: Size)
   | policy(Site)
   | attempt(call: Size)
   | serve(service: Size)
+  | wait(service: Size)
   | work(Millis)
   | parallel(calls: ParallelCalls)
 

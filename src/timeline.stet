@@ -32,12 +32,12 @@ pub fn Timeline.new(faults: [Fault]) -> Timeline {
 }
 
 // Delays that overlap add up.
-pub fn Timeline.delay(self, service: Size, arrival: Millis) -> Millis {
-  Millis.of(@period(service, arrival).delay) else fail millis.Overflow {}
+pub fn Timeline.delay(self, service: Size, began_at: Millis) -> Millis {
+  Millis.of(@period(service, began_at).delay) else fail millis.Overflow {}
 }
 
-pub fn Timeline.is_down(self, service: Size, arrival: Millis) -> Bool {
-  @period(service, arrival).outages > 0
+pub fn Timeline.is_down(self, service: Size, began_at: Millis) -> Bool {
+  @period(service, began_at).outages > 0
 }
 
 fn Timeline.period(self, service: Size, at: Millis) -> Period {

@@ -4,6 +4,7 @@ part of simulation
 spec fn Event.span(self) -> Size? {
   match self {
     :start(id) | :work_done(id) | :retry_due(id, _, _) | :backup_due(id, _) | :cutoff(id) => id
+    :got_worker(id) => id
     :arrival(_, _) => none
   }
 }
