@@ -27,6 +27,7 @@ pub data Serving {
   ended_at: Millis,
   is_useful: Bool,  // whether its answer went into a request that succeeded
   abandoned: Abandonment?,
+  wait: Ending? = none,   // how its wait for a worker ended, if it asked for one
   work: Millis = 0,       // its own steps and delays, without its waits for others
   late_work: Millis = 0,  // the part of that which came after it was abandoned
 }
@@ -84,8 +85,9 @@ pub fn Audit.new(run: Run) -> Audit {
           abandoned: quitter.map(above => abandonment(run.spans.all[above])),
         }
       }
+      :wait(_) => audit.attempt(context.owner).add_wait(span)
       :work(_) => audit.attempt(context.owner).add_work(span)
-      :request(_) | :wait(_) | :parallel(_) => {}
+      :request(_) | :parallel(_) => {}
     }
 
     contexts.push(context)
@@ -157,6 +159,11 @@ fn Audit.attempt(self, owner: Owner) -> edit Attempt {
   @attempts[id]
 }
 
+fn Attempt.add_wait(edit self, wait: Span) {
+  edit serving = @serving else panic("a call waited outside a service")
+  serving.wait = wait.end()
+}
+
 fn Attempt.add_work(edit self, work: Span) {
   edit serving = @serving else panic("work was done outside a service")
   serving.work += work.end().at - work.started_at
@@ -176,4 +183,10 @@ pub fn Serving.kept_running(self) -> Bool { @abandoned is some(by) and by.at < @
 pub fn Attempt.overrun(self) -> Millis {
   serving = @serving else return 0
   serving.time_unwanted(@sent_at, serving.ended_at)
+}
+
+// Returns how long it was in the callee's queue.
+pub fn Attempt.time_queued(self) -> Millis {
+  wait = @serving?.wait else return 0
+  wait.at - @sent_at
 }

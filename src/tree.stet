@@ -58,6 +58,7 @@ fn request_row(number: Int, request: Request) -> List<Text> {
 fn attempt_row(plan: Plan, attempt: Attempt, indent: Str) -> List<Text> {
   outcome = attempt.ending.outcome.label
   var notes = attempt.marks.map(mark => explain(plan, mark))
+  if attempt.time_queued() > 0 { notes.push("queued {millis.show(attempt.time_queued())}") }
   if explain_overrun(plan, attempt) is some(note) { notes.push(note) }
   [
     indent + plan.callee_name(attempt.call),

@@ -104,3 +104,19 @@ test "of several breakers, a note names the one that acted" {
     └─ db       2ms    2ms   1,002ms  down     trial for breaker fuse
     """
 }
+
+test "a wait is noted after the policies and before the overrun, unless it took no time" {
+  services =
+    `service db ignores deadlines workers 1 { work 1s } service cache workers 1 { work 0ms }`
+      + ` service web { parallel { call cache call cache } }`
+  expect drawn(services, "request db | timeout 20ms | retry 1  request web") == """
+    CALL         SENT  ENDED  DEADLINE  OUTCOME    NOTES
+    request 1     0ms   40ms            timed out
+    ├─ db         0ms   20ms      20ms  timed out  ran 980ms after the client gave up
+    └─ db        20ms   40ms      40ms  timed out  retry 1/1 (line 1); queued 980ms; ran 1,960ms after the client gave up
+    request 2     0ms    0ms            ok
+    └─ web        0ms    0ms         -  ok
+       ├─ cache   0ms    0ms         -  ok
+       └─ cache   0ms    0ms         -  ok
+    """
+}
