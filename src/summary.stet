@@ -1,6 +1,7 @@
 // Writes the tables and the totals that follow the call tree.
 import unicode
 import ./audit { Audit }
+import ./backlog { Backlog }
 import ./millis { show }
 import ./plan { Plan, Site }
 import ./simulation { BreakerChange }
@@ -10,10 +11,12 @@ import ./totals { Totals }
 // Each section ends with a line break.
 pub fn sections(plan: Plan, audit: Audit, changes: [BreakerChange]) -> List<Text> {
   totals = Totals(plan, audit)
+  backlogs = backlog.by_service(plan, audit)
   var parts = List<Text>()
   if not totals.by_policy.is_empty() { parts.push(policy_table(plan, totals)) }
   if not changes.is_empty() { parts.push(breaker_table(plan, changes)) }
   parts.push(service_table(plan, totals))
+  if not backlogs.is_empty() { parts.push(queue_table(plan, backlogs)) }
   parts.push(bottom_line(audit, totals))
   parts
 }
@@ -99,6 +102,27 @@ fn service_table(plan: Plan, totals: Totals) -> Text {
   }
 
   unicode.format_table(rows, [:left, :right, :right, :right, :right, :right])
+}
+
+fn queue_table(plan: Plan, backlogs: Map<Size, Backlog>) -> Text {
+  var rows: List<List<Text>> = [
+    ["SERVICE", "WORKERS", "PEAK QUEUE", "LONGEST WAIT", "EXPIRED", "REJECTED", "CLEARED AT"],
+  ]
+  for id, queue in backlogs {
+    service = plan.services[id]
+    capacity = service.capacity else panic("a service without workers had a queue")
+    rows.push([
+      service.name,
+      capacity.workers.with_commas(),
+      queue.peak.with_commas(),
+      show(queue.longest_wait),
+      queue.expired.with_commas(),
+      queue.rejected.with_commas(),
+      queue.cleared_at.map(at => show(at)) else "-",
+    ])
+  }
+
+  unicode.format_table(rows, [:left, :right, :right, :right, :right, :right, :right])
 }
 
 fn bottom_line(audit: Audit, totals: Totals) -> Text {

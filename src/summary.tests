@@ -163,3 +163,36 @@ test "a row adds its call's line just when another call's row would look the sam
   rows = policy_table(plan, totals).lines()[1..].map(row => row.words().list())
   expect rows.map(words => words[..words.size - 3].join(" ")).sorted() == expected.sorted()
 }
+
+// The two calls to `cache` wait for no time, and the one to `late` comes after its deadline.
+test "each service with workers that was called has a queue's row, in the same order" {
+  text = """
+    breaker fuse \{ failures 1 cooldown 1s trials 1 }
+    service spared workers 1 \{}
+    service late workers 1000 \{}
+    service db workers 1 queue 1 \{ work 1s }
+    service cache workers 1 \{ work 0ms }
+    service web ignores deadlines \{ parallel \{ call cache  call cache }  work 5ms  call late }
+    scenario s \{
+      request web | timeout 1ms
+      request db times 3 every 0ms | breaker fuse
+      request spared | breaker fuse
+    }
+    """
+  expect summarized(text).ends_with("""
+    SERVICE  CALLS  KEPT RUNNING     WORK  WASTED  TOO LATE
+    web          1             1      5ms     5ms       4ms
+    cache        2             0      0ms     0ms       0ms
+    db           3             0  2,000ms     0ms       0ms
+    late         1             1      0ms     0ms       0ms
+
+    SERVICE  WORKERS  PEAK QUEUE  LONGEST WAIT  EXPIRED  REJECTED  CLEARED AT
+    cache          1           0           0ms        0         0           -
+    db             1           1       1,000ms        0         1     1,000ms
+    late       1,000           0           0ms        0         0           -
+
+    5 requests (2 ok, 1 timed out, 1 blocked, 1 rejected) became 7 calls, 0 of them extra. Breakers blocked 1 more.
+    Of 2,005ms of work, 5ms was wasted.
+    2 calls kept running after a caller gave up, for 4ms of that work. All was quiet at 2,000ms.
+    """)
+}
