@@ -125,6 +125,68 @@ test "a breaker that's used at two levels is refused, even if no scenario gets t
   })
 }
 
+test "an overload outlasts its cause, unless the queue is short" with scenarios {
+  with_tool(() => {
+    text = """
+      # Each database can serve 400 calls a second, and gets 200. It's slow for five seconds.
+      service checkout \{ work 5ms  call db | timeout 100ms | retry 3 }
+      service db workers 4 \{ work 10ms }
+      service checkout2 \{ work 5ms  call db2 | timeout 100ms | retry 3 }
+      service db2 workers 4 queue 20 \{ work 10ms }
+      scenario never_recovers \{
+        request checkout times 6000 every 5ms | timeout 1s
+        slow db by 200ms from 5s until 10s
+      }
+      scenario short_queue \{
+        request checkout2 times 6000 every 5ms | timeout 1s
+        slow db2 by 200ms from 5s until 10s
+      }
+      """
+    expected = """
+      == never_recovers ==
+
+      CALL            POLICY   LINE  EXTRA ATTEMPTS  LED TO      WORK
+      checkout -> db  retry 3     2          15,003       0  41,180ms
+
+      SERVICE    CALLS  KEPT RUNNING       WORK     WASTED  TOO LATE
+      checkout   6,000             0   30,000ms   24,910ms       0ms
+      db        21,003         8,219  111,370ms  101,190ms  59,715ms
+
+      SERVICE  WORKERS  PEAK QUEUE  LONGEST WAIT  EXPIRED  REJECTED  CLEARED AT
+      db             4          80         100ms   11,766         0    30,345ms
+
+      6,000 requests (1,018 ok, 4,982 failed) became 27,003 calls, 15,003 of them extra.
+      Of 141,370ms of work, 126,100ms was wasted.
+      8,219 calls kept running after a caller gave up, for 59,715ms of that work. All was quiet at 30,355ms.
+
+      == short_queue ==
+
+      CALL              POLICY   LINE  EXTRA ATTEMPTS  LED TO      WORK
+      checkout2 -> db2  retry 3     4           2,968       0  10,910ms
+
+      SERVICE    CALLS  KEPT RUNNING      WORK    WASTED  TOO LATE
+      checkout2  6,000             0  30,000ms   4,925ms       0ms
+      db2        8,968           107  70,220ms  20,070ms  19,070ms
+
+      SERVICE  WORKERS  PEAK QUEUE  LONGEST WAIT  EXPIRED  REJECTED  CLEARED AT
+      db2            4          20         100ms      875     2,971    10,115ms
+
+      6,000 requests (5,015 ok, 985 failed) became 14,968 calls, 2,968 of them extra.
+      Of 100,220ms of work, 24,995ms was wasted.
+      107 calls kept running after a caller gave up, for 19,070ms of that work. All was quiet at 30,010ms.
+      """
+    expect run_command("--summary", input: text)
+      == CommandResult { exit_code: 0, stdout: expected + "\n" }
+  })
+}
+
+test "a queue without workers is refused" with scenarios {
+  with_tool(() => {
+    write_file("idle", "service db queue 5 \{ work 10ms }\nscenario s \{ request db }\n")
+    expect run_command("idle") == refusal(1, "idle:1:12: `queue` needs `workers` before it")
+  })
+}
+
 const checkout_example: [u8] = embed "../examples/checkout.calls"
 const checkout_report: [u8] = embed "../examples/checkout.out"
 const marketplace_example: [u8] = embed "../examples/marketplace.calls"
