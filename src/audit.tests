@@ -21,6 +21,7 @@ data Row {
 
 data Callee {
   stopped_at: Int,
+  time_queued: Int,
   work: Int,
   late_work: Int,
   is_useful: Bool,
@@ -44,6 +45,7 @@ fn expected_row(visit: Visit) -> Row {
 fn expected_callee(visit: Visit) -> Callee {
   Callee {
     stopped_at: visit.until,
+    time_queued: visit.time_queued(),
     work: visit.total_work(),
     late_work: visit.late_work(),
     is_useful: visit.is_useful,
@@ -69,6 +71,7 @@ fn actual_callee(plan: Plan, attempt: Attempt) -> Callee? {
   serving = try attempt.serving
   Callee {
     stopped_at: serving.ended_at,
+    time_queued: attempt.time_queued(),
     work: serving.work,
     late_work: serving.late_work,
     is_useful: serving.is_useful,
@@ -126,6 +129,8 @@ fn compare_with_model(text: Str) {
       == model.checked_history(breaker, visits).changes
         .map(((instant, change)) => (instant.at, change))
   }
+
+  for service in 0..plan.services.size { _ = model.checked_queue(service, visits) }
 
   audit.expect_one_answer_each()
 }

@@ -2,7 +2,9 @@
 // one. A call depends only on when it starts and on its breakers' verdicts, so plain recursion
 // works it out. The model supposes that a run's verdicts were right, and then plays its own calls
 // through plain breakers. If any verdict was wrong, those will disagree with the first such.
+// It does the same with each call's turn for a worker, and plain queues.
 import ./plain_breaker { History, Passage }
+import ./plain_queue { Replay, Stay, Turn }
 import ./plan { Plan, Scenario, Site }
 import ./simulation { Run, Verdict }
 import ./spans { Outcome }
@@ -17,6 +19,7 @@ pub data Visit {
   from: Int,
   until: Int,  // when the callee stopped
   deadline: Int,
+  turn: Turn? = none,  // as supposed, if it asked for a worker
   work: List<(Int, Int)> = [],
   outcome: Outcome = :ok,
   ended: Instant = Instant { at: no_limit },  // when the caller stopped waiting
@@ -34,20 +37,31 @@ pub data Gate { breaker: Size, passage: Passage, supposed: Verdict? }
 
 pub data Answer { ended: Instant, outcome: Outcome, visits: List<Visit> }
 
-pub type Model { plan: Plan, scenario: Scenario, ties: Ties, supposed: Map<(Text, Int), Verdict> }
+pub type Model {
+  plan: Plan,
+  scenario: Scenario,
+  ties: Ties,
+  supposed: Map<(Text, Int), Verdict>,
+  supposed_turns: Map<Text, Turn>,
+}
 
 // What's handed down to a call.
 type Context { name: Text, deadline: Int = no_limit, patience: Int = no_limit, blame: Site? = none }
 
 pub fn Model.new(plan: Plan, scenario: Scenario, run: Run) -> Model {
-  var supposed = Map<(Text, Int), Verdict>()
+  var supposed = Map<(Text, Int), Verdict>(), supposed_turns = Map<Text, Turn>()
   for id, name in ties.names(run.spans.all) {
-    if run.spans.all[id].task is :policy(site) and run.verdicts.get(id) is some(verdict) {
+    span = run.spans.all[id]
+    if span.task is :wait(_) {
+      supposed_turns[name] = Turn { at: span.end().at, outcome: span.end().outcome }
+    }
+
+    if span.task is :policy(site) and run.verdicts.get(id) is some(verdict) {
       supposed[(name, site.layer)] = verdict
     }
   }
 
-  Model { plan, scenario, ties: Ties(run.spans.all), supposed }
+  Model { plan, scenario, ties: Ties(run.spans.all), supposed, supposed_turns }
 }
 
 // Returns what a plain breaker makes of those visits, and expects that to be what was supposed.
@@ -56,6 +70,26 @@ pub fn Model.checked_history(self, breaker: Size, visits: [Visit]) -> History {
   history = plain_breaker.replay(@plan.breakers[breaker].limits, gates.map(gate => gate.passage))
   expect gates.map(gate => gate.supposed) == history.verdicts
   history
+}
+
+// Returns what a plain queue makes of those visits, and expects that to be what was supposed.
+pub fn Model.checked_queue(self, service: Size, visits: [Visit]) -> Replay {
+  capacity = @plan.services[service].capacity else return Replay { turns: [] }
+  asked = visits.filter(one => @plan.calls[one.call].callee == service and one.turn is not none)
+  found = plain_queue.replay(capacity, asked.map(visit => @stay(visit)))
+  expect asked.map(visit => visit.turn) == found.turns
+  found
+}
+
+// A call that didn't expire in the run is taken to do so last in its instant, if it's still
+// waiting.
+fn Model.stay(self, visit: Visit) -> Stay {
+  expiry = Instant { at: @patience(visit), order: @ties.expiries.get(visit.name) else no_limit }
+  Stay {
+    arrived: Instant { at: visit.from, order: @ties.arrivals[visit.name] },
+    answered: Instant { at: visit.until, order: @ties.answers[visit.name] },
+    expires: if expiry.at == no_limit { none } else { expiry },
+  }
 }
 
 // Returns when each request was sent, and its answer, in the order that they arrive.
@@ -195,14 +229,31 @@ fn Model.ending(self, name: Str, at: Int) -> Instant {
   Instant { at, order: @ties.endings.get(name) else panic("the run has no {name}") }
 }
 
+// Returns when the callee runs out of time.
+fn Model.patience(self, visit: Visit) -> Int {
+  if @plan.services[@plan.calls[visit.call].callee].heeds_deadline {
+    visit.deadline
+  } else {
+    no_limit
+  }
+}
+
 // Works out the callee's side of `own`, and adds the calls that it makes to `below`.
 fn Model.serve(self, edit own: Visit, edit below: List<Visit>) -> Outcome {
   service = @plan.calls[own.call].callee
-  patience = if @plan.services[service].heeds_deadline { own.deadline } else { no_limit }
+  patience = @patience(own)
   if own.from >= patience { return :timed_out }
 
+  if @plan.services[service].capacity is not none {
+    turn = @supposed_turns.get(own.name) else panic("{own.name} didn't ask for a worker")
+    own.turn = turn
+    own.until = turn.at
+    if turn.outcome is not :ok { return turn.outcome }
+  }
+
+  began_at = own.until
   faults = @scenario.faults.filter(
-    fault => fault.service == service and fault.from <= own.from < (fault.until else no_limit)
+    fault => fault.service == service and fault.from <= began_at < (fault.until else no_limit)
   )
   for fault in faults {
     if fault.effect is :slow(delay) { own.add_work(delay) }
@@ -240,6 +291,8 @@ fn Visit.add_work(edit self, duration: Int) {
 }
 
 pub fn Visit.was_sent(self) -> Bool { @outcome is not :blocked }
+
+pub fn Visit.time_queued(self) -> Int { (@turn?.at else @from) - @from }
 
 pub fn Visit.total_work(self) -> Int { @work.sum(((from, until)) => until - from) }
 

@@ -102,9 +102,28 @@ fn busy_policies(edit rng: Rng, callee: Str) -> Text {
   text
 }
 
-// One file of each kind.
+// Gives most of a file's services a few workers.
+pub fn with_workers(text: Str, seed: u32) -> Text {
+  var rng = random.new(seed), lines = List<Text>()
+  for line in text.lines() {
+    var clauses = ""
+    if line.starts_with("service ") and rng.chance(0.7) {
+      clauses += "workers {rng.between(1, 4)} "
+      if rng.chance(0.5) { clauses += "queue {rng.below(5)} " }
+      if rng.chance(0.4) { clauses += "newest first " }
+    }
+
+    (head, body) = line.cut('{')
+    lines.push(if body is some(rest) { "{head}{clauses}\{{rest}" } else { line })
+  }
+
+  lines.join("\n")
+}
+
+// One file of each kind, without workers and with them.
 pub fn write_all(seed: u32) -> List<Text> {
-  [write(seed, has_breakers: false), write(seed, has_breakers: true), write_busy(seed)]
+  files = [write(seed, has_breakers: false), write(seed, has_breakers: true), write_busy(seed)]
+  files.flat_map(text => [text, with_workers(text, seed)])
 }
 
 fn step(edit rng: Rng, caller: Int, edit breakers: Breakers) -> Text {

@@ -6,9 +6,14 @@ import ./spans { Span }
 pub data Instant { at: Int, order: Int = 0 }
 pub Instant is Ordered
 
-// Orders the endings of attempts, and the times that a call asks the breaker in one of its layers.
-// Both go by the names that the model gives them.
-pub data Ties { endings: Map<Text, Int> = Map(), asks: Map<(Text, Int), Int> = Map() }
+// These go by the names that the model gives to attempts.
+pub data Ties {
+  endings: Map<Text, Int> = Map(),      // when its caller stopped waiting
+  asks: Map<(Text, Int), Int> = Map(),  // when it asked the breaker in one of its layers
+  arrivals: Map<Text, Int> = Map(),     // when it asked for a worker
+  expiries: Map<Text, Int> = Map(),
+  answers: Map<Text, Int> = Map(),  // when its callee answered
+}
 
 pub fn request_name(index: Int) -> Text { "request {index + 1}" }
 
@@ -24,6 +29,12 @@ pub fn Ties.new(spans: [Span]) -> Ties {
   for id, span in spans {
     // A span shares its name with those that it's wrapped in, so the innermost is kept.
     if span.task is :attempt(_) | :policy(_) { ties.endings[name_of[id]] = span.end().order }
+
+    if span.task is :serve(_) { ties.answers[name_of[id]] = span.end().order }
+    if span.task is :wait(_) {
+      ties.arrivals[name_of[id]] = opened[id].order
+      if span.end().outcome is :timed_out { ties.expiries[name_of[id]] = span.end().order }
+    }
 
     // A breaker that's asked ends the call at once, or else opens what it wraps.
     if span.task is :policy(site) { ties.asks[(name_of[id], site.layer)] = span.end().order }

@@ -1,0 +1,29 @@
+import ./model { Model }
+import ./parser
+import ./random_plans
+import ./simulation
+
+test "each queue's figures match the model's" (seed: u32) {
+  for text in random_plans.write_all(seed) {
+    plan = parser.parse(text)
+    run = simulation.run(plan, plan.scenarios[0])
+    model = Model(plan, plan.scenarios[0], run)
+    sent = model.requests().flat_map(((_, answer)) => answer.visits).filter(one => one.was_sent())
+
+    var expected = Map<Size, Backlog>()
+    for service, visits in sent.group_by(visit => plan.calls[visit.call].callee) {
+      if plan.services[service].capacity is none { continue }
+      turns = visits.filter_map(visit => visit.turn)
+      waited = visits.filter(visit => visit.time_queued() > 0)
+      expected[service] = Backlog {
+        peak: model.checked_queue(service, visits).peak,
+        longest_wait: waited.map(visit => visit.time_queued()).max() else 0,
+        expired: turns.count(turn => turn.outcome is :timed_out),
+        rejected: turns.count(turn => turn.outcome is :rejected),
+        cleared_at: waited.map(visit => Millis(visit.from + visit.time_queued())).max(),
+      }
+    }
+
+    expect by_service(plan, Audit(run)) == expected
+  }
+}
