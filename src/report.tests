@@ -4,6 +4,7 @@ import ./parser
 import ./plan { Layer, Site }
 import ./policies { Backup, Policy, Retry }
 import ./random_plans
+import ./workers { Capacity }
 
 fn report_on(text: Str) -> Text {
   plan = parser.parse(text)
@@ -540,4 +541,24 @@ test "adding or removing idle policies changes nothing in a report but its deadl
     expect report_without_deadlines(with_idle_policies(plan, seed)) == expected
     expect report_without_deadlines(without_idle_policies(plan)) == expected
   }
+}
+
+test "workers that are never all busy add a table to a report, and change nothing else" (
+  seed: u32,
+) {
+  for text in random_plans.write_all(seed) {
+    var plan = parser.parse(text)
+    settings = Settings { has_tree: true, max_depth: none, max_calls: none }
+    expected = evaluate(plan, plan.scenarios[0], settings)
+    for edit service in plan.services {
+      service.capacity = service.capacity else Capacity { workers: 1_000_000, queue: 0 }
+    }
+
+    expect without_queue_table(evaluate(plan, plan.scenarios[0], settings))
+      == without_queue_table(expected)
+  }
+}
+
+fn without_queue_table(report: Str) -> List<Str> {
+  report.split_text("\n\n").filter(section => not section.contains("PEAK QUEUE"))
 }

@@ -1,6 +1,8 @@
 import ./parser
 import ./random_plans
+import ./spans { Ending, Span }
 import ./ties { Instant }
+import ./workers { Capacity }
 
 // Runs `script` as a scenario, and describes each span that `name` gives a name to.
 fn describe(services: Str, script: Str, name: fn(Plan, Task) -> Text?) -> List<Text> {
@@ -357,4 +359,42 @@ test "a caller's next call reaches a breaker before a call that's handed its wor
     """
   script = "request web  request db  request cache | breaker fuse  down cache until 1ms"
   expect requests(services, script) == ["web 0-11 ok", "db 0-10 failed", "cache 0-0 down"]
+}
+
+// Counts the calls that a service is handling and keeping waiting, from the record alone.
+fn expect_within_capacity(all: [Span], service: Size, capacity: Capacity) {
+  var changes = List<(Instant, Int, Int)>()  // to the number working, and the number waiting
+  for id, opened in ties.openings(all) {
+    wait = all[id]
+    if wait.task != :wait(service) or wait.end().outcome is :rejected { continue }
+    serve = all[wait.parent else panic("a wait is part of no call")]
+    (left, answered) = (instant_of(wait.end()), instant_of(serve.end()))
+    expect wait.budget.allows_start(left.at) == (wait.end().outcome is :ok)
+    changes.extend([(opened, 0, 1), (left, 0, -1)])
+    if wait.end().outcome is :ok { changes.extend([(left, 1, 0), (answered, -1, 0)]) }
+  }
+
+  var working = 0, waiting = 0
+  for _, together in changes.sorted().group_by(change => change.0.at) {
+    for (_, more_working, more_waiting) in together {
+      working += more_working
+      waiting += more_waiting
+      expect working <= capacity.workers
+    }
+
+    if capacity.queue is some(limit) { expect waiting <= limit }
+    expect waiting == 0 or working == capacity.workers
+  }
+}
+
+fn instant_of(ending: Ending) -> Instant { Instant { at: ending.at, order: ending.order } }
+
+test "no service has too many calls working or waiting, or a free worker and a queue" (seed: u32) {
+  for text in random_plans.write_all(seed) {
+    plan = parser.parse(text)
+    all = run(plan, plan.scenarios[0]).spans.all
+    for id, service in plan.services {
+      if service.capacity is some(capacity) { expect_within_capacity(all, id, capacity) }
+    }
+  }
 }
