@@ -53,7 +53,7 @@ Each is followed through before the next. A service that answers first hands its
 In tree order, the earlier request comes first. Within a service the earlier step does, within a parallel step the call that's written first, and within a retry or a backup the earlier copy. Each brings along all that it led to, including the copies that policies inside it made. All that a call, a service or a policy led to comes before its own timeout, retry or backup.
 
 So:
-- An answer that comes exactly at the deadline counts, and one that comes exactly when a backup is due prevents that backup.
+- An answer that comes exactly at the deadline counts, and one that comes exactly when a backup is due prevents that backup. The exception is an answer that needs a worker which is only freed later in that instant, as by a timeout in a later request.
 - The calls of a parallel step are sent, reach a breaker, are listed and time out in the order that they're written. Where they go on in step, so do the calls that they make. The tree lists a caller's attempts as they were sent.
 - A call that's handed a worker begins after the calls that were already sent, and before those that the answer leads to. None of them can take its worker.
 - A call can't get a worker at the instant that it expires. The worker goes to the next in the queue, or is free for a newcomer.

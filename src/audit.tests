@@ -173,6 +173,16 @@ test "a run in which backups tie matches the model" {
     """)
 }
 
+test "a run in which an answer waits for a later timeout to free its worker matches the model" {
+  for text in random_plans.write_all(823252713) { compare_with_model(text) }
+  compare_with_model("""
+    service db ignores deadlines workers 1 \{ call slow | timeout 10ms }
+    service slow \{ work 1s }
+    service web \{ work 1ms  call db | {each("timeout 9ms", "backup 1 after 9ms")} }
+    scenario tied \{ {each("request web  request db", "request db  request web")}  down db from 10ms }
+    """)
+}
+
 test "each call has one answer and keeps to its time, whatever the policies" (seed: u32) {
   plan = parser.parse(random_plans.write(seed, has_breakers: true))
   audit = Audit(simulation.run(plan, plan.scenarios[0]))

@@ -175,10 +175,12 @@ fn Model.through(self, call: Size, layer: Int, at: Int, context: Context) -> Ans
       var copies: List<Answer> = [@through(call, layer - 1, at, context)]
       for number in 1..=backup.limit {
         next = at + number * backup.delay
-        is_over = copies.any(one => one.is_ok() and one.ended.at <= next)
-          or copies.all(one => one.ended.at <= next)
+        extra = context.extra(call, layer, number)
+        due = Instant { at: next, order: @ties.starts.get(extra.name) else no_limit }
+        is_over = copies.any(one => one.is_ok() and @is_in_time(one.ended, one.visits, due))
+          or copies.all(one => @is_in_time(one.ended, one.visits, due))
         if is_over or next >= context.patience { break }
-        copies.push(@through(call, layer - 1, next, context.extra(call, layer, number)))
+        copies.push(@through(call, layer - 1, next, extra))
       }
 
       @race(call, copies, one => one.is_ok())
@@ -216,9 +218,18 @@ fn Model.block(self, call: Size, at: Int, context: Context) -> Answer {
 fn Model.attempt(self, call: Size, at: Int, context: Context) -> Answer {
   var own = context.visit(call, at), below = List<Visit>()
   reply = @serve(edit own, edit below)
-  own.outcome = if own.until <= context.patience { reply } else { :timed_out }
   own.ended = @ending(own.name, min(own.until, context.patience))
+  answered = Instant { at: own.until, order: @ties.answers[own.name] }
+  limit = Instant { at: context.patience, order: own.ended.order }
+  own.outcome = if @is_in_time(answered, below + [own], limit) { reply } else { :timed_out }
   @settle(call, Answer { ended: own.ended, outcome: own.outcome, visits: below + [own] }, [])
+}
+
+// An answer wins a tie with a timeout or a backup. But if one of the visits that led to it was
+// handed a worker at that instant, the worker may have come later.
+fn Model.is_in_time(self, answered: Instant, visits: [Visit], due: Instant) -> Bool {
+  was_held_up = visits.any(visit => @ties.handed.has(visit.name) and visit.turn?.at == due.at)
+  if was_held_up { answered < due } else { answered.at <= due.at }
 }
 
 fn Context.visit(self, call: Size, at: Int) -> Visit {

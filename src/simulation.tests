@@ -361,6 +361,19 @@ test "a caller's next call reaches a breaker before a call that's handed its wor
   expect requests(services, script) == ["web 0-11 ok", "db 0-10 failed", "cache 0-0 down"]
 }
 
+// At 10ms, `db` times out on `slow`. The call from `web` gets its worker, and finds it down.
+test "an answer loses a tie with a timeout or a backup if its worker is freed after that" {
+  services = `service db ignores deadlines workers 1 { call slow | timeout 10ms } `
+    + `service slow { work 1s } service web { work 1ms call db | POLICY }`
+  (timed, backed) =
+    (services.replace("POLICY", "timeout 9ms"), services.replace("POLICY", "backup 1 after 9ms"))
+  (before, after) = ("request db  request web", "request web  request db")
+  expect endings(timed, "{before}  down db from 10ms").contains("db 1-10 down")
+  expect endings(timed, "{after}  down db from 10ms").contains("db 1-10 timed out")
+  expect waits(backed, "{before}  down db from 10ms") == ["db 0-0 ok", "db 1-10 ok"]
+  expect waits(backed, "{after}  down db from 10ms") == ["db 0-0 ok", "db 1-10 ok", "db 10-10 ok"]
+}
+
 // Counts the calls that a service is handling and keeping waiting, from the record alone.
 fn expect_within_capacity(all: [Span], service: Size, capacity: Capacity) {
   var changes = List<(Instant, Int, Int)>()  // to the number working, and the number waiting

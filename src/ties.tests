@@ -8,10 +8,12 @@ pub Instant is Ordered
 
 // These go by the names that the model gives to attempts.
 pub data Ties {
+  starts: Map<Text, Int> = Map(),       // when its caller set out to make it
   endings: Map<Text, Int> = Map(),      // when its caller stopped waiting
   asks: Map<(Text, Int), Int> = Map(),  // when it asked the breaker in one of its layers
   arrivals: Map<Text, Int> = Map(),     // when it asked for a worker
   expiries: Map<Text, Int> = Map(),
+  handed: Set<Text> = Set(),        // those that got a worker, but not as soon as they asked
   answers: Map<Text, Int> = Map(),  // when its callee answered
 }
 
@@ -30,10 +32,17 @@ pub fn Ties.new(spans: [Span]) -> Ties {
     // A span shares its name with those that it's wrapped in, so the innermost is kept.
     if span.task is :attempt(_) | :policy(_) { ties.endings[name_of[id]] = span.end().order }
 
+    if span.task is :attempt(_) | :policy(_) {
+      _ = ties.starts.get_or_insert(name_of[id], opened[id].order)
+    }
+
     if span.task is :serve(_) { ties.answers[name_of[id]] = span.end().order }
     if span.task is :wait(_) {
       ties.arrivals[name_of[id]] = opened[id].order
       if span.end().outcome is :timed_out { ties.expiries[name_of[id]] = span.end().order }
+      if span.end().outcome is :ok and span.end().order > opened[id].order + 1 {
+        ties.handed.add(name_of[id])
+      }
     }
 
     // A breaker that's asked ends the call at once, or else opens what it wraps.
