@@ -105,6 +105,38 @@ scenario s {
 }
 END
 
+for order in '' 'newest first'; do
+  try "a long queue $order" '199,999ms        0         0' <<END
+service db workers 1 $order { work 1ms }
+scenario s { request db times 200000 every 0ms }
+END
+
+  # Half of the calls expire, at both ends of the queue, while the rest are still waiting.
+  try "calls that expire in a long queue $order" '(100,001 ok, 100,000 timed out)' --summary <<END
+service db workers 1 $order { work 1s }
+scenario s { request db
+request db at 1ms times 100000 every 0ms
+request db at 2ms times 50000 every 0ms | timeout 500ms
+request db times 50000 every 0ms | timeout 500ms
+}
+END
+
+  try "workers that are freed as a long queue expires $order" '200,000         0' --summary <<END
+service db workers 200000 $order { work 1s }
+scenario s { request db times 400000 every 0ms | timeout 1s }
+END
+
+  try "a long queue that's served in one instant $order" '(1 ok, 200,000 down)' --summary <<END
+service db workers 1 $order { work 1s }
+scenario s { request db times 200001 every 0ms  down db from 1s }
+END
+done
+
+try 'scenarios, each with its own workers' 's199999        1' --summary <<'END'
+* service sI workers 1 {}
+* scenario case_I { request sI }
+END
+
 try 'scenarios' '== case_199999 ==' --scenario case_199999 <<'END'
 service db {}
 * scenario case_I { request db }
