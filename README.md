@@ -49,11 +49,12 @@ Of 2,030ms of work, 2,005ms was wasted.
 4 calls kept running after a caller gave up, for 1,655ms of that work. All was quiet at 755ms.
 ```
 
-There are three more to try:
+There are four more to try:
 
     tmp/retries examples/marketplace.calls -s slow_database -d 2   # one checkout, 306 calls
     tmp/retries examples/breaker.calls --summary                   # two policies, in either order
     tmp/retries examples/legacy.calls                              # a deadline that's ignored
+    tmp/retries examples/overload.calls --summary                  # a lasting overload, and two cures
 
 ## The command
 
@@ -85,7 +86,7 @@ service cart {                 # Its steps run in order, until one fails.
   }
 }
 
-service stock { work 20ms }
+service stock workers 4 queue 20 { work 20ms }
 service prices ignores deadlines { work 40ms }
 
 scenario bad_day {
@@ -110,14 +111,27 @@ A breaker can't wrap itself, since it would block its own trial. A file is refus
 
 Nothing is ever canceled. A service looks at its deadline when a call arrives and between steps, and stops waiting for others when it passes, but `work` or a scripted delay that has begun runs to its end. A service that `ignores deadlines` passes its deadline on, and obeys only its own timeouts.
 
+A service handles any number of calls at once, unless it declares `workers`. Each of these clauses is optional, they come in this order, and the last two need `workers`:
+
+    service db ignores deadlines workers 4 queue 20 newest first { work 10ms }
+
+| Clause | What it does |
+|-|-|
+| `workers N` | Handles at most N calls at once, and the rest wait. A call holds its worker until the service answers, even while it waits for other services. It meets the faults that are in force when it gets the worker. |
+| `queue N` | Lets at most N calls wait, which may be 0. A call that finds the queue full is `rejected` at once. |
+| `newest first` | Gives a free worker to the call that joined the queue last, and not first. |
+
+If the service heeds deadlines, a waiting call expires at its deadline, and is answered `timed out`. [examples/overload.calls](examples/overload.calls) shows retries keeping a queue full long after a fault is over, and how a short queue or `newest first` cures that.
+
 The calls of a parallel step go in the order in which they're written, and a policy that does nothing changes nothing but deadlines. [NOTES.md](NOTES.md#the-order-within-an-instant) gives the whole order of what happens at one instant.
 
 ## The report
 
-- A row of the tree is one attempt, as its caller saw it. It ended `ok`, `down` (a scripted outage), `failed` (a call further down did), `timed out` or `blocked` (by a breaker). It's `ignored` if the caller had already taken a backup's answer, or seen a parallel call fail.
+- A row of the tree is one attempt, as its caller saw it. It ended `ok`, `down` (a scripted outage), `failed` (a call further down did), `timed out`, `blocked` (by a breaker) or `rejected` (by a full queue). It's `ignored` if the caller had already taken a backup's answer, or seen a parallel call fail. If it waited for a worker, it has a note such as `queued 40ms`.
 - An extra call is blamed on the nearest retry or backup above it. EXTRA ATTEMPTS are those that the policy sent itself. LED TO counts the first attempts that they made further down, and WORK is the work of both.
 - LINE is where the policy is written, which for a named policy is in its declaration. If rows for different calls would have the same CALL, POLICY and LINE, each adds its call's own line, as in `checkout -> stock (line 5)`. Calls or policies that share a line may still look alike.
-- A service's WORK is its `work` steps and scripted delays, and not its waits for others. It's WASTED unless its answer went into a request that succeeded. TOO LATE is the part that was done after any caller above it had given up, and KEPT RUNNING counts the calls that were still going then, or began later.
+- A service's WORK is its `work` steps and scripted delays, and not its waits for others or for a worker. It's WASTED unless its answer went into a request that succeeded. TOO LATE is the part that was done after any caller above it had given up, and KEPT RUNNING counts the calls that were still going then, even in a queue, or began later.
+- Each service that was called and declares `workers` has a row in a second table. PEAK QUEUE is the most calls left waiting at the end of any instant. LONGEST WAIT includes the calls that expired. CLEARED AT is when the last wait of more than 0ms ended.
 
 ## What's proved, and what's tested
 

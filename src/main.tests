@@ -192,6 +192,7 @@ const checkout_report: [u8] = embed "../examples/checkout.out"
 const marketplace_example: [u8] = embed "../examples/marketplace.calls"
 const breaker_example: [u8] = embed "../examples/breaker.calls"
 const legacy_example: [u8] = embed "../examples/legacy.calls"
+const overload_example: [u8] = embed "../examples/overload.calls"
 
 fn report_on(example: [u8]) -> Text { run_command("", input: example.utf8_lossy()).stdout }
 
@@ -217,5 +218,13 @@ test "the examples show what they say they do" with scenarios {
       1 request (1 timed out) became 3 calls, 1 of them extra.
       1 request (1 timed out) became 7 calls, 5 of them extra.
       """
+  })
+}
+
+test "the overload's example shows a queue that never clears, and two that do" with scenarios {
+  with_tool(() => {
+    report = run_command("--summary", input: overload_example.utf8_lossy()).stdout
+    queues = report.split_text("\n\n").filter(section => section.contains("CLEARED AT"))
+    expect queues.map(table => table.words().last()) == ["30,345ms", "10,115ms", "10,205ms"]
   })
 }
