@@ -1,5 +1,5 @@
 // A service's workers, and the queue of calls that are waiting for one.
-import ./budget { Budget }
+import ./budget { Budget, is_no_later }
 import ./millis { Millis }
 import ./plan { Count }
 
@@ -18,10 +18,33 @@ pub type Pool {
   waiting: Map<Size, Budget> = Map(),  // by the call's id
   line: Deque<Size> = Deque(),         // in the order that they joined
 }
+  claim @busy <= @capacity.workers
+  claim if @capacity.queue is some(limit) { @waiting.size <= limit }
+  claim every method { @capacity == old @capacity }
 
-pub fn Pool.new(capacity: Capacity) -> Pool { Pool { capacity } }
+  // No worker stays free while a call is in line.
+  claim @line.size == 0 or @busy == @capacity.workers
+
+pub fn Pool.new(capacity: Capacity) -> Pool {
+  claim result.capacity == capacity and result.busy == 0 and result.waiting.size == 0
+
+  Pool { capacity }
+}
 
 pub fn Pool.admit(edit self, call: Size, budget: Budget) -> Admission {
+  // A call only waits if every worker is busy, and is only rejected if the queue is full too.
+  claim (result is :begins) == (old @busy < @capacity.workers)
+  claim (result is :rejected)
+    == (old @busy == @capacity.workers and @capacity.queue == old @waiting.size)
+
+  claim @busy == old @busy + (if result is :begins { 1 } else { 0 })
+  claim @line.items()
+    == if result is :waits { old @line.items() + [call] } else { old @line.items() }
+  claim every id: Size {
+    @waiting.get(id)
+      == if result is :waits and id == call { budget } else { (old @waiting).get(id) }
+  }
+
   if @busy < @capacity.workers {
     @busy += 1
     return :begins
@@ -36,8 +59,28 @@ pub fn Pool.admit(edit self, call: Size, budget: Budget) -> Admission {
 // Takes back a worker, and returns the call that it goes to. One that expires at this instant is
 // passed over, but takes up room in the queue until it leaves.
 pub fn Pool.release(edit self, now: Millis) -> Size? {
+  // Of the calls in line that could take the worker, the oldest or the newest does, and the others
+  // keep their order. It's only free if there's none.
+  spec able = able_calls(old @line.items(), old @waiting, now)
+  claim match result {
+    some(call) if @capacity.is_newest_first =>
+      able == able_calls(@line.items(), old @waiting, now) + [call]
+    some(call) => able == [call] + able_calls(@line.items(), old @waiting, now)
+    none => able.size == 0
+  }
+
+  claim @busy == old @busy - (if result is none { 1 } else { 0 })
+
+  // That call leaves the queue, and no other does.
+  claim every id: Size {
+    @waiting.get(id) == if result == id { none } else { (old @waiting).get(id) }
+  }
+
   while (if @capacity.is_newest_first { @line.pop_back() } else { @line.pop_front() })
       is some(call) {
+    invariant able_calls(@line.items(), @waiting, now)
+      == able_calls(old @line.items(), @waiting, now)
+
     if @waiting.get(call) is some(budget) and budget.allows_start(now) {
       @leave(call)
       return call
@@ -49,4 +92,16 @@ pub fn Pool.release(edit self, now: Millis) -> Size? {
 }
 
 // Takes a call out of the queue, if it's there.
-pub fn Pool.leave(edit self, call: Size) { _ = @waiting.swap_remove(call) }
+pub fn Pool.leave(edit self, call: Size) {
+  claim @busy == old @busy and @line == old @line
+  claim every id: Size {
+    @waiting.get(id) == if id == call { none } else { (old @waiting).get(id) }
+  }
+
+  _ = @waiting.swap_remove(call)
+}
+
+// Those that are still waiting, and don't expire by that time.
+spec fn able_calls(line: [Size], waiting: Map<Size, Budget>, now: Millis) -> [Size] {
+  line.filter(call => waiting.get(call) is some(budget) and not is_no_later(budget.cutoff, now))
+}
