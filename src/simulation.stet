@@ -94,6 +94,11 @@ pub fn run(plan: Plan, scenario: Scenario, max_calls: Count? = none) -> Run {
     simulation.handle(event)
   }
 
+  // Calls can't go in a circle, so no worker waits for its own queue.
+  if simulation.spans.all.any(span => span.task is :wait(_) and span.ending is none) {
+    panic("a call was left in a queue")
+  }
+
   proof all_have_ended(simulation, 0)
 
   Run {
@@ -217,10 +222,7 @@ fn Simulation.finish(edit self, first: Size, first_outcome: Outcome) {
 fn Simulation.end(edit self, id: Size, outcome: Outcome) -> Size? {
   match @spans.all[id].task {
     :wait(service) => @pool(service).leave(id)
-    :serve(service) if @has_worker(id, service) => {
-      next = @pool(service).release(@agenda.now)
-      if next is some(wait) { @schedule(@agenda.now, :got_worker(wait)) }
-    }
+    :serve(service) if @has_worker(id, service) => @pass_on_worker(service)
     else => {}
   }
 
@@ -289,7 +291,7 @@ fn Simulation.launch(edit self, id: Size, site: Site) {
 }
 
 fn Simulation.hear_in_policy(edit self, id: Size, site: Site, outcome: Outcome) -> Outcome? {
-  proved require not @is_attempt(id)
+  proved require not @needs_timer(id)
   proved require @is_on_track(apart_from: id)
   claim if succeeds {
     @is_on_track(apart_from: if result is none { none } else { id })
@@ -355,6 +357,12 @@ fn Simulation.count_call(edit self) {
 
 // A call that arrives too late needs no worker.
 fn Simulation.receive(edit self, id: Size, service: Size) -> Outcome? {
+  proved require not @needs_timer(id)
+  proved require @is_on_track(apart_from: id)
+  claim if succeeds {
+    @is_on_track(apart_from: if result is none { none } else { id })
+  }
+
   if not @has_time(id) { return :timed_out }
   if @plan.services[service].capacity is none { return @start_serving(id, service) }
   @open(id, :wait(service))
@@ -367,6 +375,12 @@ fn Simulation.pool(edit self, service: Size) -> edit Pool {
 }
 
 fn Simulation.ask_for_worker(edit self, id: Size, service: Size) -> Outcome? {
+  proved require id < @spans.all.size and @spans.all[id].task is :wait(_)
+  proved require @is_on_track(apart_from: id)
+  claim if succeeds {
+    @is_on_track(apart_from: if result is none { none } else { id })
+  }
+
   budget = @spans.all[id].budget
   match @pool(service).admit(id, budget) {
     :begins => :ok
@@ -384,9 +398,15 @@ fn Simulation.has_worker(self, id: Size, service: Size) -> Bool {
     and @spans.is_open(id)
 }
 
+fn Simulation.pass_on_worker(edit self, service: Size) {
+  next = @pool(service).release(@agenda.now) else return
+  if not @spans.is_open(next) { panic("a worker went to a call that had left the queue") }
+  @schedule(@agenda.now, :got_worker(next))
+}
+
 // A call meets the faults that are in force as it begins. Their delays come first.
 fn Simulation.start_serving(edit self, id: Size, service: Size) -> Outcome? {
-  proved require not @is_attempt(id)
+  proved require not @needs_timer(id)
   proved require @is_on_track(apart_from: id)
   claim if succeeds {
     @is_on_track(apart_from: if result is none { none } else { id })
@@ -402,7 +422,7 @@ fn Simulation.start_serving(edit self, id: Size, service: Size) -> Outcome? {
 }
 
 fn Simulation.take_step(edit self, id: Size, service: Size) -> Outcome? {
-  proved require not @is_attempt(id)
+  proved require not @needs_timer(id)
   proved require @is_on_track(apart_from: id)
   claim if succeeds {
     @is_on_track(apart_from: if result is none { none } else { id })

@@ -34,12 +34,14 @@ spec fn inherits_cutoff(spans: [Span], span: Span) -> Bool {
   span.task is :serve(_) or is_no_later(span.budget.cutoff, parent.budget.cutoff)
 }
 
-// Nothing begins once its cutoff has come, though a call may arrive then. No caller waits past it.
+// Nothing begins once its cutoff has come, though a call may arrive then. No caller waits past it,
+// and no call stays in a queue past it.
 spec fn keeps_to_cutoff(span: Span) -> Bool {
   cutoff = span.budget.cutoff else return true
   match span.task {
     :serve(_) => true
-    :attempt(_) if span.ending is some(ending) => span.started_at < cutoff and ending.at <= cutoff
+    :attempt(_) | :wait(_) if span.ending is some(ending) =>
+      span.started_at < cutoff and ending.at <= cutoff
     else => span.started_at < cutoff
   }
 }

@@ -7,17 +7,17 @@ spec fn is_well_timed(record: Spans, at: Millis, event: Event) -> Bool {
   match event {
     :start(_) => span.task is :serve(_) or span.budget.allows_start(at)
     :retry_due(_, _, _) | :backup_due(_, _) =>
-      span.task is not :attempt(_) and span.budget.allows_start(at)
+      span.task is not :attempt(_) | :wait(_) and span.budget.allows_start(at)
     else => true
   }
 }
 
-spec fn Simulation.is_attempt(self, id: Size) -> Bool {
-  @spans.all.get(id) is some(span) and span.task is :attempt(_)
+spec fn Simulation.needs_timer(self, id: Size) -> Bool {
+  @spans.all.get(id) is some(span) and span.task is :attempt(_) | :wait(_)
 }
 
 spec fn Simulation.may_begin_in(self, id: Size) -> Bool {
-  id < @spans.all.size and not @is_attempt(id) and @spans.all[id].budget.allows_start(@agenda.now)
+  id < @spans.all.size and not @needs_timer(id) and @spans.all[id].budget.allows_start(@agenda.now)
 }
 
 // Also true of a span that has no cutoff.
@@ -35,10 +35,13 @@ spec fn are_well_timed(record: Spans, events: Agenda<Event>) -> Bool {
   }
 }
 
-// A waiting caller has set its timer, unless it has yet to start or is now being handled.
+// A waiting caller or a queued call has set its timer, unless it has yet to start or is now being
+// handled.
 spec fn Simulation.has_all_timers(self, apart_from: Size?) -> Bool {
   every id, span in @spans.all {
-    if span.task is :attempt(_) and span.ending is none and span.budget.cutoff is some(cutoff) {
+    if span.task is :attempt(_) | :wait(_)
+        and span.ending is none
+        and span.budget.cutoff is some(cutoff) {
       @agenda.now <= cutoff
         and (apart_from == id or @has_timer(id) or any at: Millis { @agenda.has(at, :start(id)) })
     }

@@ -1,10 +1,11 @@
-// Why every span gets an outcome: until it has one, it's waiting for an event or for a child.
+// Why every span gets an outcome: until it has one, it's waiting for an event, for a child or
+// for a worker.
 part of simulation
 
 spec fn Event.span(self) -> Size? {
   match self {
-    :start(id) | :work_done(id) | :retry_due(id, _, _) | :backup_due(id, _) | :cutoff(id) => id
-    :got_worker(id) => id
+    :start(id) | :got_worker(id) | :work_done(id) | :cutoff(id) => id
+    :retry_due(id, _, _) | :backup_due(id, _) => id
     :arrival(_, _) => none
   }
 }
@@ -28,7 +29,10 @@ spec fn Simulation.is_on_track(self, apart_from: Size?) -> Bool {
   @is_on_time(apart_from) and @progress.size == @spans.all.size and every id in 0..@spans.all.size {
     if @spans.all[id].ending is none {
       @progress[id].children - @progress[id].heard == open_children(@spans, id)
-        and (apart_from == id or open_children(@spans, id) > 0 or has_event(@agenda, id))
+        and (apart_from == id
+          or open_children(@spans, id) > 0
+          or has_event(@agenda, id)
+          or @spans.all[id].task is :wait(_))
     }
   }
 }
@@ -39,7 +43,8 @@ proof fn all_have_ended(simulation: Simulation, from: Size) {
   require simulation.is_on_track(apart_from: none),
     every at: Millis {
       every event: Event { not simulation.agenda.has(at, event) }
-    }
+    },
+    not simulation.spans.all.any(span => span.task is :wait(_) and span.ending is none)
 
   claim every id in from..simulation.spans.all.size { simulation.spans.all[id].ending is not none }
   decreases simulation.spans.all.size - from
