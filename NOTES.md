@@ -2,7 +2,6 @@
 
 ## Open questions
 - How far ahead of "whatever the answer leads to" does a call begin when it's handed a worker? For now it counts as sent at the moment of the answer, so it begins before any call that the answer leads to arrives. But the answer is followed through first, so the caller's next call reaches a shared breaker before this call's own first step does.
-- Does a call that's about to expire still fill the queue? For now it does, until its turn among that instant's timeouts. So a newcomer that comes earlier in that instant can be rejected.
 
 ## Rules that must always hold
 1. An inherited deadline is never later than its parent's.
@@ -24,7 +23,7 @@
 - A breaker decides once about all that it wraps. So in `retry 3 | breaker b` a call that was let in keeps retrying after `b` opens, and one trial call may be four attempts. In `breaker b | retry 3`, every attempt has to get past `b`.
 - Giving up cancels nothing. A service learns only its deadline, and looks at it between steps. Work that has begun runs to its end, and an attempt that lost to a backup carries on until it's done or its deadline passes. So do the caller's own policies around that attempt, or around a parallel call whose step has failed: in `backup 3 after 50ms | backup 1 after 5ms`, a client that had its answer at 15ms may send three more copies.
 - The network takes no time, and a service without `workers` handles any number of calls at once without slowing down. Only the script makes it slow.
-- A call holds one worker from when it begins until the service answers. That covers scripted delays, work, and waits for other services, even after its caller has given up. Each scenario starts with all workers free.
+- A call keeps its worker through scripted delays, and after its caller has given up. Once the service has answered, the worker is free, even if calls that it made are still running.
 - Only a worker or an expiry takes a call out of a queue. A copy that lost to a backup keeps its place, as does a late call to a service that ignores deadlines.
 - A rejected call counts as a call, with no work. It's a failure like any other to retries, backups, breakers and callers, and the closing count of requests lists it last.
 - A fault applies to the calls that begin from its `from` up to, but not at, its `until`. It doesn't touch a call that began earlier. A call begins when it arrives, or if it has to wait, when it gets its worker. So a service that's down still queues and rejects calls while its workers are busy.
@@ -36,7 +35,7 @@
 - The check for a breaker inside itself covers every service, even one that nothing calls, but not a named policy that no call uses. Its message gives one pair of calls, and points at the inner one.
 - A call's line is that of its word `call` or `request`.
 - A count is at least 1, except that `queue` can be 0. A timeout or a cooldown is at least 1ms. A file needs a scenario, and a scenario needs a request.
-- A name begins with an ASCII letter, and goes on with those, digits, `_`, `-` and `.`. No word is reserved for services' names. Line breaks only end comments.
+- A name begins with an ASCII letter, and goes on with those, digits, `_`, `-` and `.`. The words for workers and queues can be names too. Line breaks only end comments.
 - A time too large to count is an error. If a time or a total would pass 2^63 - 1 ms, the scenario fails, even if it's the time of an idle policy, or of a retry or a backup that would have come too late to be sent. The reports before it are still printed, and later scenarios aren't run.
 
 ### The order within an instant
@@ -56,6 +55,6 @@ So:
 - An answer that comes exactly at the deadline counts, and one that comes exactly when a backup is due prevents that backup. The exception is an answer that needs a worker which is only freed later in that instant, as by a timeout in a later request.
 - The calls of a parallel step are sent, reach a breaker, are listed and time out in the order that they're written. Where they go on in step, so do the calls that they make. The tree lists a caller's attempts as they were sent.
 - A call that's handed a worker begins after the calls that were already sent, and before those that the answer leads to. None of them can take its worker.
-- A call can't get a worker at the instant that it expires. The worker goes to the next in the queue, or is free for a newcomer.
+- A call can't get a worker at the instant that it expires. The worker goes to the next in the queue, or is free for a newcomer. But the call takes up room in the queue until its turn among the timeouts, so a newcomer that comes before that can be rejected.
 - A call that was let in just before its breaker opened is still sent.
 - If two copies of a call succeed at the same instant, the first to answer in this order wins. That needn't be the one that was sent first.

@@ -137,18 +137,19 @@ The calls of a parallel step go in the order in which they're written, and a pol
 
 **Proved of the record of every run that finishes:**
 - An inherited deadline is never later than its parent's.
-- Every call has exactly one outcome: none is left without one, and it never changes. Its caller is told only that outcome, at most once, and only while it's still waiting.
-- No caller waits for an attempt past a timeout around it, or past a deadline that it heeds. No attempt or step begins at that time or later.
+- Every call has exactly one outcome: none is left without one, and it never changes. Its caller is told only that outcome, at most once, and only while it's still waiting. The same goes for each wait for a worker, except that it's checked on every run, and not proved, that no call is left in a queue.
+- No caller waits for an attempt past a timeout around it, or past a deadline that it heeds. No attempt or step begins at that time or later. No call stays in the queue of a service that heeds deadlines past its deadline.
 
 It's only tested that a run finishes, that its record has the calls and the policies that the file asks for, that each outcome is the right one, that no caller gives up early, and that the report shows what's in the record.
 
 **Proved of the parts:**
 - A breaker opens on its declared failures in a row. It then admits nothing during its cooldown, and no more than its declared trials after that, until one of them fails or all have passed. It blocks nothing else, the result of a call from before its last change doesn't affect it, and it reports each change as what it was. That the simulation asks it, obeys it and tells it each result is only tested. A breaker admits all that it wraps as one call, so the retries and backups inside it are sent even while it's open.
 - A retry or a backup is allowed exactly when it's within its count and can start in time, and it's due after exactly its backoff, doubled if declared, or its delay. If that time is too large to count, it's an error. That the simulation counts the attempts rightly, and sends the next one then, is only tested.
+- A service's pool never gives out more workers than it has, or keeps more calls waiting than its queue allows. A call waits only if every worker is busy, and is rejected only if the queue is full too. A worker that's handed back goes to the oldest waiting call that isn't expiring, or the newest if that's declared, and is only left free if there's none. That the simulation asks the pool, obeys it, and tells it of each answer and expiry is only tested, as are the figures in the table of queues.
 - The totals count each call and its work once, overall and across the services, and each extra call once across the policies. Working out a call's work and blame, which row it goes in, and what was wasted, too late or kept running, is only tested.
 - The clock never runs backward, and passes over no event. The order within an instant is only tested.
 - If the search for a breaker inside itself finds one, then one call names it twice, or a call that names it leads to another that does. The search checks each step between them as it goes, and would panic if there were none to take. That it misses none, and that the message has the right lines, is only tested.
 
-**Checked on every run:** nothing is scheduled in the past.
+**Checked on every run:** nothing is scheduled in the past. No call is left in a queue, gets a worker after it has left one, or begins once it has expired.
 
-**How the rest is tested.** Random files, with and without breakers, are compared with a separate plain model. That covers each attempt's place in the tree, its times, deadline, outcome, blame and work, whether it was ignored or a trial, each change of a breaker, and the totals. The model takes from the run which of two concurrent calls went first at the same instant. It also supposes the run's breaker verdicts, and then checks each against a plain breaker of its own. The order of ties is tested apart from the model: each of its rules has an example, parallel calls in random files have to keep their written order, and adding or removing idle policies has to leave their reports the same, but for deadlines. Which files are refused for their breakers, and which rows add their call's line, are compared with plain searches of every pair. The faults that a call meets are compared with a plain search of the script. The parser, the options and the printed report are tested on examples, and speed on files that repeat each part of the language 200,000 times.
+**How the rest is tested.** Random files, with and without breakers and workers, are compared with a separate plain model. That covers each attempt's place in the tree, its times, deadline, outcome, blame, work and time in a queue, whether it was ignored or a trial, each change of a breaker, each queue's figures, and the totals. The model takes from the run which of two concurrent calls went first at the same instant. If a call was handed a worker at the instant of a timeout or a backup above it, the model takes their order from the run too. It also supposes the run's breaker verdicts and each call's turn for a worker, and then checks each against a plain breaker or queue of its own. Apart from that, the calls that are working and waiting are counted against each service's limits, and workers that are never all busy have to change nothing but the table of queues. The order of ties is tested apart from the model: each of its rules has an example, parallel calls in random files have to keep their written order, and adding or removing idle policies has to leave their reports the same, but for deadlines. Which files are refused for their breakers, and which rows add their call's line, are compared with plain searches of every pair. The faults that a call meets are compared with a plain search of the script. The parser, the options and the printed report are tested on examples, and speed on files that repeat each part of the language 200,000 times, and on queues of 200,000 calls.

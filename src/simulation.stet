@@ -94,7 +94,7 @@ pub fn run(plan: Plan, scenario: Scenario, max_calls: Count? = none) -> Run {
     simulation.handle(event)
   }
 
-  // Calls can't go in a circle, so no worker waits for its own queue.
+  // Only calls that go in a circle could hold up a queue forever, and the parser refuses those.
   if simulation.spans.all.any(span => span.task is :wait(_) and span.ending is none) {
     panic("a call was left in a queue")
   }
