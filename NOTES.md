@@ -47,7 +47,7 @@ Things happen one at a time. After each, the next is of the first kind here that
 4. A caller stops waiting at its deadline, a call expires in a queue, a service that has run out of time answers `timed out`, or a backup or any other retry is sent. These go in tree order, as one kind.
 5. A new request arrives. These go in the file's order.
 
-Each is followed through before the next. A service that answers first hands its worker to a waiting call, which leaves the queue at once. An outcome goes up through policies, breakers and callers, as far as it settles anything. A service that's free to go on begins its next step. A call goes through all of its policies, from the outermost in, and is sent or blocked. A parallel step does that for each of its calls in turn, as they're written, even after one is blocked. Only what's in the list has to wait, but a service that's reached after its deadline answers at once.
+Each is followed through before the next. When a service answers, it first hands its worker to a waiting call, which leaves the queue at once. An outcome goes up through policies, breakers and callers, as far as it settles anything. A service that's free to go on begins its next step. A call goes through all of its policies, from the outermost in, and is sent or blocked. A parallel step does that for each of its calls in turn, as they're written, even after one is blocked. Only what's in the list has to wait, but a service that's reached after its deadline answers at once.
 
 In tree order, the earlier request comes first. Within a service the earlier step does, within a parallel step the call that's written first, and within a retry or a backup the earlier copy. Each brings along all that it led to, including the copies that policies inside it made. All that a call, a service or a policy led to comes before its own timeout, retry or backup.
 
