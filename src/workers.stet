@@ -12,18 +12,25 @@ pub type Admission = begins | waits | rejected
 
 // A call that expires isn't looked for in `line`, which would be slow in a long queue. It stays
 // there until a free worker passes over it.
+//
+// `capacity.workers` is the number that the pool was last given. A busy worker stays until it's
+// released, so after a scaling down, `busy` can be more than that.
 pub type Pool {
   capacity: Capacity,
   busy: Size = 0,
   waiting: Map<Size, Budget> = Map(),  // by the call's id
   line: Deque<Size> = Deque(),         // in the order that they joined
 }
-  claim @busy <= @capacity.workers
   claim if @capacity.queue is some(limit) { @waiting.size <= limit }
-  claim every method { @capacity == old @capacity }
+  claim every method {
+    @capacity == Capacity { ..old @capacity, workers: @capacity.workers }
+  }
+
+  // More workers only become busy within the number that was last given.
+  claim every method { @busy <= max(old @busy, @capacity.workers) }
 
   // No worker stays free while a call is in line.
-  claim @line.size == 0 or @busy == @capacity.workers
+  claim @line.size == 0 or @busy >= @capacity.workers
 
 pub fn Pool.new(capacity: Capacity) -> Pool {
   claim result.capacity == capacity and result.busy == 0 and result.waiting.size == 0
@@ -35,8 +42,9 @@ pub fn Pool.admit(edit self, call: Size, budget: Budget) -> Admission {
   // A call only waits if every worker is busy, and is only rejected if the queue is full too.
   claim (result is :begins) == (old @busy < @capacity.workers)
   claim (result is :rejected)
-    == (old @busy == @capacity.workers and @capacity.queue == old @waiting.size)
+    == (old @busy >= @capacity.workers and @capacity.queue == old @waiting.size)
 
+  claim @capacity == old @capacity
   claim @busy == old @busy + (if result is :begins { 1 } else { 0 })
   claim @line.items()
     == if result is :waits { old @line.items() + [call] } else { old @line.items() }
@@ -60,20 +68,28 @@ pub fn Pool.admit(edit self, call: Size, budget: Budget) -> Admission {
 // passed over, but takes up room in the queue until it leaves.
 pub fn Pool.release(edit self, now: Millis) -> Size? {
   // Of the calls in line that could take the worker, the oldest or the newest does, and the others
-  // keep their order. It's only free if there's none.
+  // keep their order. No call gets it if there's none, or if it's one worker too many.
+  spec is_surplus = old @busy > old @capacity.workers
   spec able = able_calls(old @line.items(), old @waiting, now)
   claim match result {
     some(call) if @capacity.is_newest_first =>
       able == able_calls(@line.items(), old @waiting, now) + [call]
     some(call) => able == [call] + able_calls(@line.items(), old @waiting, now)
-    none => able.size == 0
+    none => is_surplus or able.size == 0
   }
 
+  claim if is_surplus { result is none and @line == old @line }
+  claim @capacity == old @capacity
   claim @busy == old @busy - (if result is none { 1 } else { 0 })
 
   // That call leaves the queue, and no other does.
   claim every id: Size {
     @waiting.get(id) == if result == id { none } else { (old @waiting).get(id) }
+  }
+
+  if @busy > @capacity.workers {
+    @busy -= 1
+    return none
   }
 
   while (if @capacity.is_newest_first { @line.pop_back() } else { @line.pop_front() })
@@ -91,9 +107,23 @@ pub fn Pool.release(edit self, now: Millis) -> Size? {
   none
 }
 
+// Changes the number of workers, and returns the calls that the new ones go to, in turn.
+pub fn Pool.scale(edit self, workers: Count, now: Millis) -> List<Size> {
+  var calls = List<Size>()
+  while @busy < workers {
+    // A new worker joins as a busy one, and is released.
+    @busy += 1
+    @capacity.workers = @busy
+    calls.push(@release(now) else break)
+  }
+
+  @capacity.workers = workers
+  calls
+}
+
 // Takes a call out of the queue, if it's there.
 pub fn Pool.leave(edit self, call: Size) {
-  claim @busy == old @busy and @line == old @line
+  claim @capacity == old @capacity and @busy == old @busy and @line == old @line
   claim every id: Size {
     @waiting.get(id) == if id == call { none } else { (old @waiting).get(id) }
   }

@@ -35,3 +35,30 @@ test "a call gets no worker as it expires, but takes up room until it leaves" {
   pool.leave(2)
   expect pool.admit(7, no_deadline) == :waits
 }
+
+test "new workers go to the waiting calls in the queue's order, but not to one that's expiring" {
+  var oldest = full_pool(is_newest_first: false), newest = full_pool(is_newest_first: true)
+  expect oldest.scale(4, 9) == [2, 3]
+  expect newest.scale(4, 9) == [4, 3]
+  expect oldest.scale(Int.max_value(), 10) == [4]
+  expect newest.scale(Int.max_value(), 10) == []
+  expect newest.admit(5, no_deadline) == :begins
+}
+
+test "after a scaling down, a worker is only handed on once the surplus has gone" {
+  var pool = full_pool(is_newest_first: false)
+  expect pool.scale(1, 0) == []
+  expect pool.admit(5, no_deadline) == :rejected
+  expect pool.release(0) is none
+  expect pool.release(0) == 2
+  expect pool.admit(6, no_deadline) == :waits
+}
+
+test "busy workers that have yet to go count toward a scaling up" {
+  var pool = full_pool(is_newest_first: false)
+  expect pool.scale(1, 0) == []
+  expect pool.scale(2, 1) == []
+  expect pool.scale(1, 2) == []
+  expect pool.scale(3, 3) == [2]
+  expect pool.release(4) == 3
+}
