@@ -1,8 +1,11 @@
 // Turns a file into a Plan. README.md describes the language.
 import graph
 import ./breaker { Limits }
+import ./millis { Millis }
 import ./nesting
-import ./plan { Call, Effect, Fault, Layer, NamedBreaker, Plan, Scenario, Service, Step, Traffic }
+import ./plan {
+  Call, Effect, Fault, Layer, NamedBreaker, Plan, Scaling, Scenario, Service, Step, Traffic,
+}
 import ./policies { Backup, Policy, Retry }
 import ./tokens { Tokens }
 import ./workers { Capacity }
@@ -20,12 +23,18 @@ type Parser {
 }
 
 // A service may be called above its declaration, so it gets its id when it's first mentioned.
-type ServiceName { id: Size, first_at: Size, declared_at: Size? = none }
+type ServiceName {
+  id: Size,
+  first_at: Size,
+  declared_at: Size? = none,
+  first_scaled_at: Size? = none,
+}
 
 pub fn parse(text: Str) -> Plan {
   var parser = Parser { tokens: Tokens(text) }
   while not parser.tokens.is_at_end() { parser.declaration() }
   heights = parser.check_services()
+  parser.check_scalings()
   parser.check_breakers(heights)
   if parser.plan.scenarios.is_empty() { fail parser.tokens.expected("a `scenario` to run") }
 
@@ -206,7 +215,7 @@ fn Parser.scenario(edit self) {
     fail @tokens.error(name.at, "scenario `{name.text}` is declared twice")
   }
 
-  var scenario = Scenario { name: name.text }
+  var scenario = Scenario { name: name.text }, scaled = Set<(Size, Millis)>()
   @tokens.symbol("\{")
   while not @tokens.eat_symbol("}") {
     at = @tokens.offset()
@@ -220,8 +229,10 @@ fn Parser.scenario(edit self) {
     } else if @tokens.eat("down") {
       service = @service_id()
       scenario.faults.push(@finish_fault(service, :down))
+    } else if @tokens.eat("scale") {
+      scenario.scalings.push(@scaling(edit scaled))
     } else {
-      fail @tokens.expected("`request`, `slow`, `down` or `}`")
+      fail @tokens.expected("`request`, `slow`, `down`, `scale` or `}`")
     }
   }
 
@@ -257,6 +268,25 @@ fn Parser.finish_fault(edit self, service: Size, effect: Effect) -> Fault {
   Fault { service, effect, from, until }
 }
 
+// `scaled` has the service and the time of each scaling so far in this scenario.
+fn Parser.scaling(edit self, edit scaled: Set<(Size, Millis)>) -> Scaling {
+  name_at = @tokens.offset()
+  service = @service_id()
+  @tokens.keyword("to")
+  workers = @tokens.count()
+  at = if @tokens.eat("at") { @tokens.duration() } else { 0 }
+
+  name = @plan.services[service].name
+  if scaled.has((service, at)) {
+    fail @tokens.error(name_at, "service `{name}` is scaled twice at {millis.show(at)}")
+  }
+
+  scaled.add((service, at))
+  edit mention = @service_names[name]
+  mention.first_scaled_at = mention.first_scaled_at else name_at
+  Scaling { service, workers, at }
+}
+
 // Every service has to be declared. None may lead back to itself, since a service always takes the
 // same steps, and so would never stop. Returns the length of the longest chain of calls from each.
 fn Parser.check_services(self) -> List<Int> {
@@ -285,6 +315,15 @@ fn Parser.check_services(self) -> List<Int> {
   }
 
   heights
+}
+
+// This waits for the end of the file, since a service may be scaled above its declaration.
+fn Parser.check_scalings(self) {
+  for name, mention in @service_names {
+    if mention.first_scaled_at is some(at) and @plan.services[mention.id].capacity is none {
+      fail @tokens.error(at, "service `{name}` can't be scaled, since it doesn't declare `workers`")
+    }
+  }
 }
 
 fn Parser.check_breakers(self, heights: [Int]) {

@@ -143,6 +143,40 @@ test "the words for workers and queues can still be names" {
   expect problem("{text} scenario {name} \{ request {name} | {name} }") == "accepted"
 }
 
+test "a scenario may scale a service at any times, even above its declaration" {
+  plan = parse(`scenario s { scale a to 8 at 15s  scale a to 1  request a } service a workers 4 {}`)
+  expect plan.scenarios[0].scalings
+    == [Scaling { service: 0, workers: 8, at: 15_000 }, Scaling { service: 0, workers: 1, at: 0 }]
+}
+
+test "a scaling needs a service that declares workers, and a count" {
+  expect problem(`scenario s { scale a to 2  request a }`) == "1:20: there's no service named `a`"
+  expect problem(`scenario s { request a  scale a to 2  scale a to 3 at 1s } service a {}`)
+    == "1:31: service `a` can't be scaled, since it doesn't declare `workers`"
+  expect problem(`scenario s { scale a to 0 }`) == "1:25: a count has to be at least 1"
+  expect problem(`scenario s { scale a 2 }`) == "1:22: expected `to`, but found `2`"
+  expect problem(`service a workers 1 {} scenario s { scale a to 2 }`)
+    == "1:33: scenario `s` has no `request`"
+}
+
+test "a service can't be scaled twice at one time in one scenario" {
+  expect problem(`scenario s { scale a to 2  scale a to 3 at 1s  scale a to 2 at 0ms }`)
+    == "1:54: service `a` is scaled twice at 0ms"
+  expect problem("""
+    service a workers 1 \{} service b workers 1 \{}
+    scenario s \{ request a  scale a to 2  scale b to 2 }
+    scenario t \{ request a  scale a to 3 }
+    """)
+    == "accepted"
+}
+
+test "the words for scaling can still be names" {
+  name = each("scale", "to", "at")
+  text = "policy {name} = retry 1  service {name} workers 1 \{}"
+  script = "request {name} | {name}  scale {name} to 2  scale {name} to 3 at 1s"
+  expect problem("{text} scenario {name} \{ {script} }") == "accepted"
+}
+
 test "a damaged file is read or refused, without a panic" (seed: u32, position: u16, byte: u8?) {
   text = random_plans.write(seed, has_breakers: true)
   var input = each(text, random_plans.with_workers(text, seed)).into_bytes()

@@ -38,7 +38,12 @@ pub data Site { call: Size, layer: Size }
 // Every call that names a breaker shares its state.
 pub data NamedBreaker { name: Text, limits: Limits }
 
-pub data Scenario { name: Text, traffic: List<Traffic> = [], faults: List<Fault> = [] }
+pub data Scenario {
+  name: Text,
+  traffic: List<Traffic> = [],
+  faults: List<Fault> = [],
+  scalings: List<Scaling> = [],  // in the file's order
+}
 
 // A series of `count` requests, `interval` apart.
 pub data Traffic { call: Size, first_at: Millis = 0, count: Count = 1, interval: Millis = 0 }
@@ -46,6 +51,9 @@ pub data Traffic { call: Size, first_at: Millis = 0, count: Count = 1, interval:
 pub data Fault { service: Size, effect: Effect, from: Millis = 0, until: Millis? = none }
 
 pub type Effect = slow(Millis) | down
+
+// Tells a service that declares workers to change to that many.
+pub data Scaling { service: Size, workers: Count, at: Millis = 0 }
 
 pub fn Plan.layer(self, site: Site) -> Layer { @calls[site.call].layers[site.layer] }
 
