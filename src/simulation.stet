@@ -32,6 +32,7 @@ type Event =
   | backup_due(span: Size, site: Site)
   | cutoff(span: Size)
   | arrival(traffic: Size, number: Int)
+  | scaling(index: Size)
 
 // What a span has to remember while it runs.
 type Progress {
@@ -88,6 +89,8 @@ pub fn run(plan: Plan, scenario: Scenario, max_calls: Count? = none) -> Run {
     simulation.schedule(traffic.first_at, :arrival(index, 1))
   }
 
+  for index, scaling in scenario.scalings { simulation.schedule(scaling.at, :scaling(index)) }
+
   while simulation.agenda.advance(simulation.lineage) is some(event) {
     invariant simulation.is_on_track(apart_from: none) and simulation.plan == plan
 
@@ -109,10 +112,12 @@ pub fn run(plan: Plan, scenario: Scenario, max_calls: Count? = none) -> Run {
 }
 
 // Orders the events at one instant, with the kinds numbered as in NOTES.md. Kind 0 takes a call
-// through all of its policies before anything else happens. The order mustn't depend on a span's
-// depth, or on how many events lie between two, since an idle policy changes those.
+// through all of its policies before anything else happens, and scaling comes before them all. The
+// order mustn't depend on a span's depth, or on how many events lie between two, since an idle
+// policy changes those.
 fn Simulation.rank(self, at: Millis, event: Event) -> Rank {
   match event {
+    :scaling(index) => Rank { kind: -1, number: index }
     :start(id) if @spans.all[id].task is :serve(_) => Rank { kind: 1, number: @agenda.added }
     :got_worker(_) => Rank { kind: 1, number: @agenda.added }
     :start(span) => Rank { kind: 0, span }
@@ -159,6 +164,10 @@ fn Simulation.handle(edit self, event: Event) {
       if number < traffic.count {
         @schedule(@after(traffic.interval), :arrival(index, number + 1))
       }
+    }
+    :scaling(index) => {
+      scaling = @scenario.scalings[index]
+      for call in @pool(scaling.service).scale(scaling.workers, @agenda.now) { @hand_worker(call) }
     }
   }
 }
@@ -399,9 +408,12 @@ fn Simulation.has_worker(self, id: Size, service: Size) -> Bool {
 }
 
 fn Simulation.pass_on_worker(edit self, service: Size) {
-  next = @pool(service).release(@agenda.now) else return
-  if not @spans.is_open(next) { panic("a worker went to a call that had left the queue") }
-  @schedule(@agenda.now, :got_worker(next))
+  if @pool(service).release(@agenda.now) is some(next) { @hand_worker(next) }
+}
+
+fn Simulation.hand_worker(edit self, id: Size) {
+  if not @spans.is_open(id) { panic("a worker went to a call that had left the queue") }
+  @schedule(@agenda.now, :got_worker(id))
 }
 
 // A call meets the faults that are in force as it begins. Their delays come first.

@@ -6,7 +6,7 @@ spec fn Event.span(self) -> Size? {
   match self {
     :start(id) | :got_worker(id) | :work_done(id) | :cutoff(id) => id
     :retry_due(id, _, _) | :backup_due(id, _) => id
-    :arrival(_, _) => none
+    :arrival(_, _) | :scaling(_) => none
   }
 }
 
