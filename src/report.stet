@@ -12,6 +12,6 @@ pub fn evaluate(plan: Plan, scenario: Scenario, settings: Settings) -> Text {
   audit = Audit(run)
   var sections: List<Text> = ["== {scenario.name} ==\n"]
   if settings.has_tree { sections.push(tree.draw(plan, audit, settings.max_depth)) }
-  sections.append(summary.sections(plan, audit, run.changes))
+  sections.append(summary.sections(plan, scenario, audit, run.changes))
   sections.join("\n")
 }

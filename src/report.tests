@@ -531,7 +531,7 @@ fn report_without_deadlines(plan: Plan) -> Text {
   run = simulation.run(plan, plan.scenarios[0])
   var audit = Audit(run)
   for edit attempt in audit.attempts { attempt.deadline = none }
-  tree.draw(plan, audit) + summary.sections(plan, audit, run.changes).join("\n")
+  tree.draw(plan, audit) + summary.sections(plan, plan.scenarios[0], audit, run.changes).join("\n")
 }
 
 test "adding or removing idle policies changes nothing in a report but its deadlines" (seed: u32) {

@@ -3,20 +3,25 @@ import unicode
 import ./audit { Audit }
 import ./backlog { Backlog }
 import ./millis { show }
-import ./plan { Plan, Site }
+import ./plan { Count, Plan, Scaling, Scenario, Site }
 import ./simulation { BreakerChange }
 import ./spans { Outcome }
 import ./totals { Totals }
 
 // Each section ends with a line break.
-pub fn sections(plan: Plan, audit: Audit, changes: [BreakerChange]) -> List<Text> {
+pub fn sections(
+  plan: Plan,
+  scenario: Scenario,
+  audit: Audit,
+  changes: [BreakerChange],
+) -> List<Text> {
   totals = Totals(plan, audit)
   backlogs = backlog.by_service(plan, audit)
   var parts = List<Text>()
   if not totals.by_policy.is_empty() { parts.push(policy_table(plan, totals)) }
   if not changes.is_empty() { parts.push(breaker_table(plan, changes)) }
   parts.push(service_table(plan, totals))
-  if not backlogs.is_empty() { parts.push(queue_table(plan, backlogs)) }
+  if not backlogs.is_empty() { parts.push(queue_table(plan, scenario, backlogs)) }
   parts.push(bottom_line(audit, totals))
   parts
 }
@@ -104,7 +109,8 @@ fn service_table(plan: Plan, totals: Totals) -> Text {
   unicode.format_table(rows, [:left, :right, :right, :right, :right, :right])
 }
 
-fn queue_table(plan: Plan, backlogs: Map<Size, Backlog>) -> Text {
+fn queue_table(plan: Plan, scenario: Scenario, backlogs: Map<Size, Backlog>) -> Text {
+  scalings = scenario.scalings.group_by(scaling => scaling.service)
   var rows: List<List<Text>> = [
     ["SERVICE", "WORKERS", "PEAK QUEUE", "LONGEST WAIT", "EXPIRED", "REJECTED", "CLEARED AT"],
   ]
@@ -113,7 +119,7 @@ fn queue_table(plan: Plan, backlogs: Map<Size, Backlog>) -> Text {
     capacity = service.capacity else panic("a service without workers had a queue")
     rows.push([
       service.name,
-      capacity.workers.with_commas(),
+      worker_range(capacity.workers, scalings.get(id) else []),
       queue.peak.with_commas(),
       show(queue.longest_wait),
       queue.expired.with_commas(),
@@ -123,6 +129,19 @@ fn queue_table(plan: Plan, backlogs: Map<Size, Backlog>) -> Text {
   }
 
   unicode.format_table(rows, [:left, :right, :right, :right, :right, :right, :right])
+}
+
+// Shows the lowest and the highest number that a scenario asks of one service.
+fn worker_range(declared: Count, scalings: [Scaling]) -> Text {
+  first = scalings.first_where(scaling => scaling.at == 0)?.workers else declared
+  var lowest = first, highest = first
+  for scaling in scalings {
+    lowest = min(lowest, scaling.workers)
+    highest = max(highest, scaling.workers)
+  }
+
+  if lowest == highest { return lowest.with_commas() }
+  "{lowest.with_commas()} to {highest.with_commas()}"
 }
 
 fn bottom_line(audit: Audit, totals: Totals) -> Text {

@@ -6,7 +6,7 @@ import ./simulation
 fn summarized(text: Str) -> Text {
   plan = parser.parse(text)
   run = simulation.run(plan, plan.scenarios[0])
-  sections(plan, Audit(run), run.changes).join("\n").trim_end()
+  sections(plan, plan.scenarios[0], Audit(run), run.changes).join("\n").trim_end()
 }
 
 // web is called 3 times, and db 3 * 4 times. Each call to db works for 100ms, and is awaited
@@ -195,4 +195,25 @@ test "each service with workers that was called has a queue's row, in the same o
     Of 2,005ms of work, 5ms was wasted.
     2 calls kept running after a caller gave up, for 4ms of that work. All was quiet at 2,000ms.
     """)
+}
+
+// Returns the WORKERS of the only row in the table of queues.
+fn workers_shown(script: Str) -> Text {
+  services = `service db workers 4 { work 10ms } service spare workers 1 {}`
+  report = summarized("{services} scenario s \{ request db times 2 every 0ms  {script} }")
+  [queues] =
+    report.split_text("\n\n").filter(part => part.contains("WORKERS")) else panic("{report}")
+  [_, row] = queues.lines() else panic("{queues}")
+  cells = row.words().list()
+  cells[1..cells.size - 5].join(" ")
+}
+
+test "WORKERS runs from the lowest number that a scenario asks for to the highest" {
+  expect workers_shown("scale db to 8 at 1ms") == "4 to 8"
+  expect workers_shown("scale db to 1 at 1ms") == "1 to 4"
+  expect workers_shown("scale db to 4 at 1ms") == "4"
+  expect workers_shown("scale db to 2000 at 1h  scale db to 1000") == "1,000 to 2,000"
+  expect workers_shown("scale db to 3 at 2ms  scale db to 9 at 1ms  scale db to 5 at 3ms")
+    == "3 to 9"
+  expect workers_shown("scale spare to 9") == "4"
 }
