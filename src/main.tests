@@ -187,6 +187,90 @@ test "a queue without workers is refused" with scenarios {
   })
 }
 
+test "two more workers don't end an overload, but twice as many do" with scenarios {
+  with_tool(() => {
+    text = """
+      service checkout \{ work 5ms  call db | timeout 100ms | retry 3 }
+      service db workers 4 \{ work 10ms }
+
+      scenario two_more \{
+        request checkout times 6000 every 5ms
+        slow db by 200ms from 5s until 10s
+        scale db to 6 at 15s
+      }
+
+      scenario twice_as_many \{
+        request checkout times 6000 every 5ms
+        slow db by 200ms from 5s until 10s
+        scale db to 8 at 15s
+      }
+      """
+    expected = """
+      == two_more ==
+
+      CALL            POLICY   LINE  EXTRA ATTEMPTS  LED TO      WORK
+      checkout -> db  retry 3     1          14,984       0  71,390ms
+
+      SERVICE    CALLS  KEPT RUNNING       WORK     WASTED  TOO LATE
+      checkout   6,000             0   30,000ms   24,760ms       0ms
+      db        20,984        11,210  141,580ms  131,100ms  74,670ms
+
+      SERVICE  WORKERS  PEAK QUEUE  LONGEST WAIT  EXPIRED  REJECTED  CLEARED AT
+      db        4 to 6          80         100ms    8,726         0    30,265ms
+
+      6,000 requests (1,048 ok, 4,952 failed) became 26,984 calls, 14,984 of them extra.
+      Of 171,580ms of work, 155,860ms was wasted.
+      11,210 calls kept running after a caller gave up, for 74,670ms of that work. All was quiet at 30,275ms.
+
+      == twice_as_many ==
+
+      CALL            POLICY   LINE  EXTRA ATTEMPTS  LED TO      WORK
+      checkout -> db  retry 3     1           5,942       0  11,170ms
+
+      SERVICE    CALLS  KEPT RUNNING      WORK    WASTED  TOO LATE
+      checkout   6,000             0  30,000ms   9,665ms       0ms
+      db        11,942         2,169  81,360ms  40,690ms  29,465ms
+
+      SERVICE  WORKERS  PEAK QUEUE  LONGEST WAIT  EXPIRED  REJECTED  CLEARED AT
+      db        4 to 8          80         100ms    5,706         0    15,225ms
+
+      6,000 requests (4,067 ok, 1,933 failed) became 17,942 calls, 5,942 of them extra.
+      Of 111,360ms of work, 50,355ms was wasted.
+      2,169 calls kept running after a caller gave up, for 29,465ms of that work. All was quiet at 30,010ms.
+      """
+    expect run_command("--summary", input: text)
+      == CommandResult { exit_code: 0, stdout: expected + "\n" }
+  })
+}
+
+test "scaling a service without workers is refused, as is scaling one twice at once"
+    with scenarios {
+  with_tool(() => {
+    unlimited = """
+      service db \{ work 10ms }
+
+      scenario unlimited \{
+        request db
+        scale db to 8 at 1s
+      }
+      """
+    expect run_command("", input: unlimited)
+      == refusal(1, "-:5:9: service `db` can't be scaled, since it doesn't declare `workers`")
+
+    undecided = """
+      service db workers 4 \{ work 10ms }
+
+      scenario undecided \{
+        request db
+        scale db to 8 at 1s
+        scale db to 6 at 1000ms
+      }
+      """
+    expect run_command("", input: undecided)
+      == refusal(1, "-:6:9: service `db` is scaled twice at 1,000ms")
+  })
+}
+
 const checkout_example: [u8] = embed "../examples/checkout.calls"
 const checkout_report: [u8] = embed "../examples/checkout.out"
 const marketplace_example: [u8] = embed "../examples/marketplace.calls"

@@ -487,6 +487,204 @@ test "a backup that lost keeps its place, and a call meets the faults when it ge
     """
 }
 
+test "new workers go at once to the calls that are waiting" {
+  text = """
+    service db workers 1 \{ work 100ms }
+
+    scenario more_hands \{
+      request db times 5 every 10ms
+      scale db to 3 at 50ms
+    }
+    """
+  expect report_on(text) == """
+    == more_hands ==
+
+    CALL       SENT  ENDED  DEADLINE  OUTCOME  NOTES
+    request 1   0ms  100ms            ok
+    └─ db       0ms  100ms         -  ok
+    request 2  10ms  150ms            ok
+    └─ db      10ms  150ms         -  ok       queued 40ms
+    request 3  20ms  150ms            ok
+    └─ db      20ms  150ms         -  ok       queued 30ms
+    request 4  30ms  200ms            ok
+    └─ db      30ms  200ms         -  ok       queued 70ms
+    request 5  40ms  250ms            ok
+    └─ db      40ms  250ms         -  ok       queued 110ms
+
+    SERVICE  CALLS  KEPT RUNNING   WORK  WASTED  TOO LATE
+    db           5             0  500ms     0ms       0ms
+
+    SERVICE  WORKERS  PEAK QUEUE  LONGEST WAIT  EXPIRED  REJECTED  CLEARED AT
+    db        1 to 3           4         110ms        0         0       150ms
+
+    5 requests (5 ok) became 5 calls, 0 of them extra.
+    Of 500ms of work, 0ms was wasted.
+    """
+}
+
+test "a new worker goes to the newest call, unless that's expiring" {
+  text = """
+    service db workers 1 newest first \{ work 100ms }
+
+    scenario last_one_expires \{
+      request db times 3 every 10ms
+      request db at 30ms | timeout 20ms
+      scale db to 2 at 50ms
+    }
+    """
+  expect report_on(text) == """
+    == last_one_expires ==
+
+    CALL       SENT  ENDED  DEADLINE  OUTCOME    NOTES
+    request 1   0ms  100ms            ok
+    └─ db       0ms  100ms         -  ok
+    request 2  10ms  200ms            ok
+    └─ db      10ms  200ms         -  ok         queued 90ms
+    request 3  20ms  150ms            ok
+    └─ db      20ms  150ms         -  ok         queued 30ms
+    request 4  30ms   50ms            timed out
+    └─ db      30ms   50ms      50ms  timed out  queued 20ms
+
+    SERVICE  CALLS  KEPT RUNNING   WORK  WASTED  TOO LATE
+    db           4             0  300ms     0ms       0ms
+
+    SERVICE  WORKERS  PEAK QUEUE  LONGEST WAIT  EXPIRED  REJECTED  CLEARED AT
+    db        1 to 2           3          90ms        1         0       100ms
+
+    4 requests (3 ok, 1 timed out) became 4 calls, 0 of them extra.
+    Of 300ms of work, 0ms was wasted.
+    """
+}
+
+test "scaling at 0ms replaces the declared number, for that scenario alone" {
+  text = """
+    service db workers 1 \{ work 10ms }
+
+    scenario larger \{
+      scale db to 3
+      request db times 3 every 0ms
+    }
+
+    scenario as_declared \{
+      request db times 3 every 0ms
+    }
+    """
+  expect report_on(text) == """
+    == larger ==
+
+    CALL       SENT  ENDED  DEADLINE  OUTCOME  NOTES
+    request 1   0ms   10ms            ok
+    └─ db       0ms   10ms         -  ok
+    request 2   0ms   10ms            ok
+    └─ db       0ms   10ms         -  ok
+    request 3   0ms   10ms            ok
+    └─ db       0ms   10ms         -  ok
+
+    SERVICE  CALLS  KEPT RUNNING  WORK  WASTED  TOO LATE
+    db           3             0  30ms     0ms       0ms
+
+    SERVICE  WORKERS  PEAK QUEUE  LONGEST WAIT  EXPIRED  REJECTED  CLEARED AT
+    db             3           0           0ms        0         0           -
+
+    3 requests (3 ok) became 3 calls, 0 of them extra.
+    Of 30ms of work, 0ms was wasted.
+
+    == as_declared ==
+
+    CALL       SENT  ENDED  DEADLINE  OUTCOME  NOTES
+    request 1   0ms   10ms            ok
+    └─ db       0ms   10ms         -  ok
+    request 2   0ms   20ms            ok
+    └─ db       0ms   20ms         -  ok       queued 10ms
+    request 3   0ms   30ms            ok
+    └─ db       0ms   30ms         -  ok       queued 20ms
+
+    SERVICE  CALLS  KEPT RUNNING  WORK  WASTED  TOO LATE
+    db           3             0  30ms     0ms       0ms
+
+    SERVICE  WORKERS  PEAK QUEUE  LONGEST WAIT  EXPIRED  REJECTED  CLEARED AT
+    db             1           2          20ms        0         0        20ms
+
+    3 requests (3 ok) became 3 calls, 0 of them extra.
+    Of 30ms of work, 0ms was wasted.
+    """
+}
+
+test "scale lines go by their times, whatever their order" {
+  text = """
+    service db workers 2 \{ work 10ms }
+
+    scenario night_and_day \{
+      scale db to 3 at 200ms
+      scale db to 1 at 50ms
+      request db times 2 every 0ms
+      request db at 100ms times 2 every 0ms
+      request db at 300ms times 3 every 0ms
+    }
+    """
+  expect report_on(text) == """
+    == night_and_day ==
+
+    CALL        SENT  ENDED  DEADLINE  OUTCOME  NOTES
+    request 1    0ms   10ms            ok
+    └─ db        0ms   10ms         -  ok
+    request 2    0ms   10ms            ok
+    └─ db        0ms   10ms         -  ok
+    request 3  100ms  110ms            ok
+    └─ db      100ms  110ms         -  ok
+    request 4  100ms  120ms            ok
+    └─ db      100ms  120ms         -  ok       queued 10ms
+    request 5  300ms  310ms            ok
+    └─ db      300ms  310ms         -  ok
+    request 6  300ms  310ms            ok
+    └─ db      300ms  310ms         -  ok
+    request 7  300ms  310ms            ok
+    └─ db      300ms  310ms         -  ok
+
+    SERVICE  CALLS  KEPT RUNNING  WORK  WASTED  TOO LATE
+    db           7             0  70ms     0ms       0ms
+
+    SERVICE  WORKERS  PEAK QUEUE  LONGEST WAIT  EXPIRED  REJECTED  CLEARED AT
+    db        1 to 3           1          10ms        0         0       110ms
+
+    7 requests (7 ok) became 7 calls, 0 of them extra.
+    Of 70ms of work, 0ms was wasted.
+    """
+}
+
+test "a call can take a worker that's added as it arrives, and a late scaling is no work" {
+  text = """
+    service scale workers 1 queue 0 \{ work 100ms }
+
+    scenario just_in_time \{
+      request scale times 3 every 20ms | timeout 60ms
+      scale scale to 2 at 40ms
+      scale scale to 1000 at 1h
+    }
+    """
+  expect report_on(text) == """
+    == just_in_time ==
+
+    CALL       SENT  ENDED  DEADLINE  OUTCOME    NOTES
+    request 1   0ms   60ms            timed out
+    └─ scale    0ms   60ms      60ms  timed out  ran 40ms after the client gave up
+    request 2  20ms   20ms            rejected
+    └─ scale   20ms   20ms      80ms  rejected
+    request 3  40ms  100ms            timed out
+    └─ scale   40ms  100ms     100ms  timed out  ran 40ms after the client gave up
+
+    SERVICE  CALLS  KEPT RUNNING   WORK  WASTED  TOO LATE
+    scale        3             2  200ms   200ms      80ms
+
+    SERVICE     WORKERS  PEAK QUEUE  LONGEST WAIT  EXPIRED  REJECTED  CLEARED AT
+    scale    1 to 1,000           0           0ms        0         1           -
+
+    3 requests (2 timed out, 1 rejected) became 3 calls, 0 of them extra.
+    Of 200ms of work, 200ms was wasted.
+    2 calls kept running after a caller gave up, for 80ms of that work. All was quiet at 140ms.
+    """
+}
+
 // Longer than any random file's run.
 const ages = 1_000_000
 
