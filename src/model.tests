@@ -76,7 +76,8 @@ pub fn Model.checked_history(self, breaker: Size, visits: [Visit]) -> History {
 pub fn Model.checked_queue(self, service: Size, visits: [Visit]) -> Replay {
   capacity = @plan.services[service].capacity else return Replay { turns: [] }
   asked = visits.filter(one => @plan.calls[one.call].callee == service and one.turn is not none)
-  found = plain_queue.replay(capacity, asked.map(visit => @stay(visit)))
+  scalings = @scenario.scalings.filter(scaling => scaling.service == service)
+  found = plain_queue.replay(capacity, scalings, asked.map(visit => @stay(visit)))
   expect asked.map(visit => visit.turn) == found.turns
   found
 }

@@ -179,7 +179,8 @@ test "the words for scaling can still be names" {
 
 test "a damaged file is read or refused, without a panic" (seed: u32, position: u16, byte: u8?) {
   text = random_plans.write(seed, has_breakers: true)
-  var input = each(text, random_plans.with_workers(text, seed)).into_bytes()
+  limited = random_plans.with_workers(text, seed)
+  var input = each(text, limited, random_plans.with_scalings(limited, seed)).into_bytes()
   index = Int(position) % input.size
   if byte is some(new_byte) { input[index] = new_byte } else { input.truncate(index) }
   _ = problem(input.utf8_lossy())

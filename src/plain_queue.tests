@@ -1,5 +1,6 @@
 // A plain model of a service's workers and queue, written from the rules. It keeps two lists, and
 // searches them.
+import ./plan { Scaling }
 import ./spans { Outcome }
 import ./ties { Instant }
 import ./workers { Capacity }
@@ -14,10 +15,15 @@ pub data Turn { at: Int, outcome: Outcome }
 // There's a turn for each stay, which is none if the call was left waiting.
 pub data Replay { turns: List<Turn?>, peak: Int = 0 }
 
-type Happening = arrival | answer | expiry
+type Happening = scaling | arrival | answer | expiry
 
-pub fn replay(capacity: Capacity, stays: [Stay]) -> Replay {
+// `scalings` are those of this service.
+pub fn replay(capacity: Capacity, scalings: [Scaling], stays: [Stay]) -> Replay {
   var events = List<(Instant, Happening, Int)>()
+  for id, scaling in scalings {
+    events.push((Instant { at: scaling.at, order: -1 }, :scaling, id))
+  }
+
   for id, stay in stays {
     events.push((stay.arrived, :arrival, id))
     events.push((stay.answered, :answer, id))
@@ -26,10 +32,11 @@ pub fn replay(capacity: Capacity, stays: [Stay]) -> Replay {
 
   events.sort_by(event => event.0)
   var found = Replay { turns: List.filled(stays.size, none) }
-  var working = List<Int>(), queue = List<Int>()
+  var workers = capacity.workers, working = List<Int>(), queue = List<Int>()
   for index, (Instant { at, .. }, happening, id) in events {
     match happening {
-      :arrival if working.size < capacity.workers => {
+      :scaling => workers = scalings[id].workers
+      :arrival if working.size < workers => {
         working.push(id)
         found.turns[id] = Turn { at, outcome: :ok }
       }
@@ -39,15 +46,16 @@ pub fn replay(capacity: Capacity, stays: [Stay]) -> Replay {
         queue.remove(place)
         found.turns[id] = Turn { at, outcome: :timed_out }
       }
-      :answer => if working.find(id) is some(worker) {
-        working.remove(worker)
-        able = queue.filter(other => stays[other].expires?.at != at)
-        if (if capacity.is_newest_first { able.last() } else { able.first() }) is some(next) {
-          queue.retain(other => other != next)
-          working.push(next)
-          found.turns[next] = Turn { at, outcome: :ok }
-        }
-      }
+      :answer => working.retain(other => other != id)
+    }
+
+    // Each free worker goes to a waiting call, whether it's new or was freed.
+    while working.size < workers {
+      able = queue.filter(other => stays[other].expires?.at != at)
+      next = (if capacity.is_newest_first { able.last() } else { able.first() }) else break
+      queue.retain(other => other != next)
+      working.push(next)
+      found.turns[next] = Turn { at, outcome: :ok }
     }
 
     is_instant_over = events.get(index + 1).map(event => event.0.at) != at

@@ -120,10 +120,30 @@ pub fn with_workers(text: Str, seed: u32) -> Text {
   lines.join("\n")
 }
 
-// One file of each kind, without workers and with them.
+// Scales the services that have workers, up and down, at times in any order.
+pub fn with_scalings(text: Str, seed: u32) -> Text {
+  var rng = random.new(seed), script = ""
+  for line in text.lines() {
+    ["service", name, ..] = line.words().list() else continue
+    if not line.contains(" workers ") { continue }
+
+    var times = List.filled_by(16, step => 5 * step)
+    rng.shuffle(edit times)
+    for at in times.first_items(rng.below(6)) {
+      script += "scale {name} to {rng.between(1, 6)} at {at}ms\n"
+    }
+  }
+
+  "{text.trim_suffix("}")}{script}}"
+}
+
+// One file of each kind: without workers, with them, and with them scaled.
 pub fn write_all(seed: u32) -> List<Text> {
   files = [write(seed, has_breakers: false), write(seed, has_breakers: true), write_busy(seed)]
-  files.flat_map(text => [text, with_workers(text, seed)])
+  files.flat_map(text => {
+    limited = with_workers(text, seed)
+    [text, limited, with_scalings(limited, seed)]
+  })
 }
 
 fn step(edit rng: Rng, caller: Int, edit breakers: Breakers) -> Text {

@@ -1,4 +1,5 @@
 import ./parser
+import ./plan { Scaling }
 import ./random_plans
 import ./spans { Ending, Span }
 import ./ties { Instant }
@@ -425,8 +426,9 @@ test "a service can be scaled to the largest count, at the latest time" {
 }
 
 // Counts the calls that a service is handling and keeping waiting, from the record alone.
-fn expect_within_capacity(all: [Span], service: Size, capacity: Capacity) {
+fn expect_within_capacity(all: [Span], service: Size, capacity: Capacity, scalings: [Scaling]) {
   var changes = List<(Instant, Int, Int)>()  // to the number working, and the number waiting
+  for scaling in scalings { changes.push((Instant { at: scaling.at }, 0, 0)) }
   for id, opened in ties.openings(all) {
     wait = all[id]
     if wait.task != :wait(service) or wait.end().outcome is :rejected { continue }
@@ -438,15 +440,17 @@ fn expect_within_capacity(all: [Span], service: Size, capacity: Capacity) {
   }
 
   var working = 0, waiting = 0
-  for _, together in changes.sorted().group_by(change => change.0.at) {
+  for at, together in changes.sorted().group_by(change => change.0.at) {
+    workers =
+      scalings.filter(one => one.at <= at).max_by(one => one.at)?.workers else capacity.workers
     for (_, more_working, more_waiting) in together {
       working += more_working
       waiting += more_waiting
-      expect working <= capacity.workers
+      if more_working > 0 { expect working <= workers }
     }
 
     if capacity.queue is some(limit) { expect waiting <= limit }
-    expect waiting == 0 or working == capacity.workers
+    expect waiting == 0 or working >= workers
   }
 }
 
@@ -457,7 +461,8 @@ test "no service has too many calls working or waiting, or a free worker and a q
     plan = parser.parse(text)
     all = run(plan, plan.scenarios[0]).spans.all
     for id, service in plan.services {
-      if service.capacity is some(capacity) { expect_within_capacity(all, id, capacity) }
+      scalings = plan.scenarios[0].scalings.filter(scaling => scaling.service == id)
+      if service.capacity is some(capacity) { expect_within_capacity(all, id, capacity, scalings) }
     }
   }
 }
