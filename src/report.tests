@@ -1,7 +1,7 @@
 // Whole reports.
 import random
 import ./parser
-import ./plan { Layer, Site }
+import ./plan { Layer, Scaling, Site }
 import ./policies { Backup, Policy, Retry }
 import ./random_plans
 import ./workers { Capacity }
@@ -741,22 +741,63 @@ test "adding or removing idle policies changes nothing in a report but its deadl
   }
 }
 
+fn first_report(plan: Plan) -> Text {
+  evaluate(plan, plan.scenarios[0], Settings { has_tree: true, max_depth: none, max_calls: none })
+}
+
 test "workers that are never all busy add a table to a report, and change nothing else" (
   seed: u32,
 ) {
   for text in random_plans.write_all(seed) {
     var plan = parser.parse(text)
-    settings = Settings { has_tree: true, max_depth: none, max_calls: none }
-    expected = evaluate(plan, plan.scenarios[0], settings)
+    expected = first_report(plan)
     for edit service in plan.services {
       service.capacity = service.capacity else Capacity { workers: 1_000_000, queue: 0 }
     }
 
-    expect without_queue_table(evaluate(plan, plan.scenarios[0], settings))
-      == without_queue_table(expected)
+    expect without_queue_table(first_report(plan)) == without_queue_table(expected)
   }
 }
 
 fn without_queue_table(report: Str) -> List<Str> {
   report.split_text("\n\n").filter(section => not section.contains("PEAK QUEUE"))
+}
+
+// Adds scalings to the number that a service was last given, at random places among the others.
+fn with_idle_scalings(take plan: Plan, seed: u32) -> Plan {
+  var rng = random.new(seed)
+  for service in 0..plan.services.size {
+    var workers = plan.services[service].capacity?.workers else continue
+    edit scalings = plan.scenarios[0].scalings
+    for at in 0..200 {
+      if scalings.first_where(one => one.service == service and one.at == at) is some(given) {
+        workers = given.workers
+      } else if rng.chance(0.3) {
+        scalings.insert(rng.below(scalings.size + 1), Scaling { service, workers, at })
+      }
+    }
+  }
+
+  plan
+}
+
+test "scaling a service to the number that it was last given changes nothing" (seed: u32) {
+  for text in random_plans.write_all(seed) {
+    plan = parser.parse(text)
+    expect first_report(with_idle_scalings(plan, seed)) == first_report(plan)
+  }
+}
+
+test "scaling a service at 0ms is the same as declaring that number" (seed: u32) {
+  for text in random_plans.write_all(seed) {
+    var plan = parser.parse(text)
+    expected = first_report(plan)
+    for scaling in plan.scenarios[0].scalings.filter(one => one.at == 0) {
+      edit capacity = plan.services[scaling.service].capacity else panic("it has no workers")
+      capacity.workers = scaling.workers
+    }
+
+    plan.scenarios[0].scalings.retain(one => one.at > 0)
+    expect first_report(plan) == expected
+  }
 }

@@ -466,3 +466,26 @@ test "no service has too many calls working or waiting, or a free worker and a q
     }
   }
 }
+
+// Returns the record as it stood just before that time.
+fn Run.before(self, time: Millis) -> (List<Span>, List<Verdict?>, List<BreakerChange>) {
+  var begun = @spans.all.filter(span => span.started_at < time)
+  for edit span in begun {
+    if span.end().at >= time { span.ending = none }
+  }
+
+  verdicts = List.filled_by(begun.size, id => @verdicts.get(id))
+  (begun, verdicts, @changes.filter(change => change.at < time))
+}
+
+test "a scaling changes nothing that happened before its time" (seed: u32) {
+  for text in random_plans.write_all(seed) {
+    plan = parser.parse(text)
+    scaled = run(plan, plan.scenarios[0])
+    for index, scaling in plan.scenarios[0].scalings {
+      var without = copy plan.scenarios[0]
+      without.scalings.remove(index)
+      expect run(plan, without).before(scaling.at) == scaled.before(scaling.at)
+    }
+  }
+}
