@@ -130,7 +130,29 @@ END
 service db workers 1 $order { work 1s }
 scenario s { request db times 200001 every 0ms  down db from 1s }
 END
+
+  try "a long queue that's scaled away a worker at a time $order" '199,999ms' --summary <<END
+service db workers 1 $order { work 1h }
+scenario s { request db times 200000 every 0ms
+* scale db to J at Ims
+}
+END
 done
+
+# All the new workers go out at 5ms, and then stay busy through every later line.
+try 'busy workers that are scaled down and up' '1 to 200,000' --summary <<'END'
+service db workers 1 { work 1h }
+scenario s { request db times 200001 every 0ms
+* scale db to 1 at I0ms  scale db to 200000 at I5ms
+}
+END
+
+try 'services, each with a scaling' 's199999  1 to 200,000' --summary <<'END'
+* service sI workers 1 {}
+scenario s {
+* request sI  scale sI to J at 1ms
+}
+END
 
 try 'scenarios, each with its own workers' 's199999        1' --summary <<'END'
 * service sI workers 1 {}
