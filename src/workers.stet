@@ -109,12 +109,44 @@ pub fn Pool.release(edit self, now: Millis) -> Size? {
 
 // Changes the number of workers, and returns the calls that the new ones go to, in turn.
 pub fn Pool.scale(edit self, workers: Count, now: Millis) -> List<Size> {
+  claim @capacity.workers == workers
+
+  // No call loses its worker, and none is given one beyond the new number.
+  claim @busy == old @busy + result.size
+  claim result.is_empty() or @busy <= workers
+
+  // Those calls leave the queue, and no other does.
+  claim every id: Size {
+    @waiting.get(id) == if result.has(id) { none } else { (old @waiting).get(id) }
+  }
+
+  // If no call is in line twice, they're the oldest or the newest that could take a worker, in that
+  // order, and the others keep theirs.
+  spec able = able_calls(old @line.items(), old @waiting, now)
+  claim if is_distinct(able) {
+    able == with_calls_back(able_calls(@line.items(), @waiting, now), result, @capacity)
+  }
+
+  // The number that it already has changes nothing.
+  claim if workers == old @capacity.workers {
+    result.is_empty() and @waiting == old @waiting and @line.items() == old @line.items()
+  }
+
   var calls = List<Size>()
   while @busy < workers {
+    invariant if is_distinct(able) {
+      able == with_calls_back(able_calls(@line.items(), @waiting, now), calls, @capacity)
+        and is_distinct(able_calls(@line.items(), @waiting, now))
+    }
+
     // A new worker joins as a busy one, and is released.
     @busy += 1
     @capacity.workers = @busy
-    calls.push(@release(now) else break)
+    spec before = @waiting
+    call = @release(now) else break
+    proof taken_once(able_calls(@line.items(), before, now), call)
+    proof same_able_calls(@line.items(), before, @waiting, call, now)
+    calls.push(call)
   }
 
   @capacity.workers = workers
@@ -134,4 +166,36 @@ pub fn Pool.leave(edit self, call: Size) {
 // Those that are still waiting, and don't expire by that time.
 spec fn able_calls(line: [Size], waiting: Map<Size, Budget>, now: Millis) -> [Size] {
   line.filter(call => waiting.get(call) is some(budget) and not is_no_later(budget.cutoff, now))
+}
+
+spec fn is_distinct(line: [Size]) -> Bool {
+  every call in line { line.count(other => other == call) == 1 }
+}
+
+// Puts calls that were taken in that order back where they came from.
+spec fn with_calls_back(line: [Size], taken: [Size], capacity: Capacity) -> [Size] {
+  if capacity.is_newest_first { line + taken.reversed() } else { taken + line }
+}
+
+// A call that leaves the queue makes no difference to a line where it isn't among the able.
+proof fn same_able_calls(
+  line: [Size],
+  before: Map<Size, Budget>,
+  after: Map<Size, Budget>,
+  call: Size,
+  now: Millis,
+) {
+  require every id: Size {
+    after.get(id) == if id == call { none } else { before.get(id) }
+  }
+
+  claim if not able_calls(line, before, now).has(call) {
+    able_calls(line, after, now) == able_calls(line, before, now)
+  }
+}
+
+proof fn taken_once(rest: [Size], call: Size) {
+  claim if is_distinct([call] + rest) or is_distinct(rest + [call]) {
+    not rest.has(call) and is_distinct(rest)
+  }
 }
