@@ -54,7 +54,7 @@ There are four more to try:
     tmp/retries examples/marketplace.calls -s slow_database -d 2   # one checkout, 306 calls
     tmp/retries examples/breaker.calls --summary                   # two policies, in either order
     tmp/retries examples/legacy.calls                              # a deadline that's ignored
-    tmp/retries examples/overload.calls --summary                  # a lasting overload, and two cures
+    tmp/retries examples/overload.calls --summary                  # a lasting overload, and three cures
 
 ## The command
 
@@ -93,6 +93,7 @@ scenario bad_day {
   request cart at 50ms times 10 every 100ms | timeout 1s
   slow stock by 2s from 200ms until 600ms
   down prices from 900ms
+  scale stock to 8 at 400ms
 }
 ```
 
@@ -121,7 +122,11 @@ A service handles any number of calls at once, unless it declares `workers`. Eac
 | `queue N` | Lets at most N calls wait, which may be 0. A call that finds the queue full is `rejected` at once. |
 | `newest first` | Gives a free worker to the call that joined the queue last, and not first. |
 
-If the service heeds deadlines, a waiting call expires at its deadline, and is answered `timed out`. [examples/overload.calls](examples/overload.calls) shows retries keeping a queue full long after a fault is over, and how a short queue or `newest first` cures that.
+If the service heeds deadlines, a waiting call expires at its deadline, and is answered `timed out`. [examples/overload.calls](examples/overload.calls) shows retries keeping a queue full long after a fault is over, and how a short queue, `newest first` or a few seconds with more workers cures that.
+
+`scale db to 8 at 15s`, in a scenario, tells a service that declares `workers` to change to that many, up or down. The number is at least 1, and the time is 0ms if you leave out `at`. A scenario can have any number of these lines, in any order, but can't scale one service twice at one time. The queue's limit and order stay as declared, and the next scenario starts afresh.
+
+Scaling comes before all else in its instant, and isn't a call or work. New workers go at once to waiting calls, just as freed ones would. Scaling down interrupts no call: a busy worker stays until its call is answered, and no other call begins until fewer than the new number are busy.
 
 The calls of a parallel step go in the order in which they're written, and a policy that does nothing changes nothing but deadlines. [NOTES.md](NOTES.md#the-order-within-an-instant) gives the whole order of what happens at one instant.
 
@@ -131,7 +136,7 @@ The calls of a parallel step go in the order in which they're written, and a pol
 - An extra call is blamed on the nearest retry or backup above it. EXTRA ATTEMPTS are those that the policy sent itself. LED TO counts the first attempts that they made further down, and WORK is the work of both.
 - LINE is where the policy is written, which for a named policy is in its declaration. If rows for different calls would have the same CALL, POLICY and LINE, each adds its call's own line, as in `checkout -> stock (line 5)`. Calls or policies that share a line may still look alike.
 - A service's WORK is its `work` steps and scripted delays, and not its waits for others or for a worker. It's WASTED unless its answer went into a request that succeeded. TOO LATE is the part that was done after any caller above it had given up, and KEPT RUNNING counts the calls that were still going then, even in a queue, or began later.
-- Each service that was called and declares `workers` has a row in a second table. PEAK QUEUE is the most calls left waiting at the end of any instant. LONGEST WAIT includes the calls that expired. CLEARED AT is when the last wait of more than 0ms ended.
+- Each service that was called and declares `workers` has a row in a second table. WORKERS is the lowest and the highest number that the scenario asks for, as in `4 to 8`, even after its last call. That includes the declared number, unless it's replaced at 0ms. PEAK QUEUE is the most calls left waiting at the end of any instant. LONGEST WAIT includes the calls that expired. CLEARED AT is when the last wait of more than 0ms ended.
 
 ## What's proved, and what's tested
 
@@ -145,11 +150,12 @@ It's only tested that a run finishes, that its record has the calls and the poli
 **Proved of the parts:**
 - A breaker opens on its declared failures in a row. It then admits nothing during its cooldown, and no more than its declared trials after that, until one of them fails or all have passed. It blocks nothing else, the result of a call from before its last change doesn't affect it, and it reports each change as what it was. That the simulation asks it, obeys it and tells it each result is only tested. A breaker admits all that it wraps as one call, so the retries and backups inside it are sent even while it's open.
 - A retry or a backup is allowed exactly when it's within its count and can start in time, and it's due after exactly its backoff, doubled if declared, or its delay. If that time is too large to count, it's an error. That the simulation counts the attempts rightly, and sends the next one then, is only tested.
-- A service's pool never gives out more workers than it has, or keeps more calls waiting than its queue allows. A call waits only if every worker is busy, and is rejected only if the queue is full too. A worker that's handed back goes to the oldest waiting call that isn't expiring, or the newest if that's declared, and is only left free if there's none. That the simulation asks the pool, obeys it, and tells it of each answer and expiry is only tested, as are the figures in the table of queues.
+- A service's pool only gives a call a worker if that leaves no more busy than the number that it was last given, and never keeps more calls waiting than its queue allows. A call waits only if every worker is busy, and is rejected only if the queue is full too. A worker that's handed back goes to the oldest waiting call that isn't expiring, or the newest if that's declared. It goes to no call only if there's none, or if it's one too many after a scaling down.
+- Scaling a pool takes no worker from a call, and leaves the queue's limit and order alone. Provided that no call joined the queue twice, the new workers go to waiting calls in the same order as freed ones, until either runs out. Scaling it to the number that it was last given changes nothing in it. That the simulation asks the pool once for each call, obeys it, and tells it of each answer, expiry and scaling at the right time is only tested, as are the figures in the table of queues.
 - The totals count each call and its work once, overall and across the services, and each extra call once across the policies. Working out a call's work and blame, which row it goes in, and what was wasted, too late or kept running, is only tested.
 - The clock never runs backward, and passes over no event. The order within an instant is only tested.
 - If the search for a breaker inside itself finds one, then one call names it twice, or a call that names it leads to another that does. The search checks each step between them as it goes, and would panic if there were none to take. That it misses none, and that the message has the right lines, is only tested.
 
 **Checked on every run:** nothing is scheduled in the past. No call is left in a queue, gets a worker after it has left one, or begins once it has expired.
 
-**How the rest is tested.** Random files, with and without breakers and workers, are compared with a separate plain model. That covers each attempt's place in the tree, its times, deadline, outcome, blame, work and time in a queue, whether it was ignored or a trial, each change of a breaker, each queue's figures, and the totals. The model takes from the run which of two concurrent calls went first at the same instant. If a call was handed a worker at the instant of a timeout or a backup above it, the model takes their order from the run too. It also supposes the run's breaker verdicts and each call's turn for a worker, and then checks each against a plain breaker or queue of its own. Apart from that, the calls that are working and waiting are counted against each service's limits, and workers that are never all busy have to change nothing but the table of queues. The order of ties is tested apart from the model: each of its rules has an example, parallel calls in random files have to keep their written order, and adding or removing idle policies has to leave their reports the same, but for deadlines. Which files are refused for their breakers, and which rows add their call's line, are compared with plain searches of every pair. The faults that a call meets are compared with a plain search of the script. The parser, the options and the printed report are tested on examples, and speed on files that repeat each part of the language 200,000 times, and on queues of 200,000 calls.
+**How the rest is tested.** Random files, with and without breakers, workers and scaling, are compared with a separate plain model. That covers each attempt's place in the tree, its times, deadline, outcome, blame, work and time in a queue, whether it was ignored or a trial, each change of a breaker, each queue's figures, and the totals. The model takes from the run which of two concurrent calls went first at the same instant. If a call was handed a worker at the instant of a timeout or a backup above it, the model takes their order from the run too. It also supposes the run's breaker verdicts and each call's turn for a worker, and then checks each against a plain breaker or queue of its own. Apart from that, the calls that are working and waiting are counted against each service's limits, and workers that are never all busy have to change nothing but the table of queues. Taking out a `scale` line has to change nothing before its time, adding one for the number that a service was last given has to change nothing at all, and one at 0ms has to do the same as declaring its number. The order of ties is tested apart from the model: each of its rules has an example, parallel calls in random files have to keep their written order, and adding or removing idle policies has to leave their reports the same, but for deadlines. Which files are refused for their breakers, and which rows add their call's line, are compared with plain searches of every pair. The faults that a call meets are compared with a plain search of the script. The parser, the options and the printed report are tested on examples, and speed on files that repeat each part of the language 200,000 times, and on queues of 200,000 calls.

@@ -2,7 +2,7 @@
 # fill its queue. From then on, each call has waited so long that it times out while it's being
 # served, and is retried. So the outage lasts for as long as the requests keep coming.
 #
-# A short queue cures that, and so does serving the newest call first. Try it with --summary.
+# A short queue cures that, as do `newest first` and a spell of more workers. Try it with --summary.
 
 policy eager = timeout 100ms | retry 3
 
@@ -28,4 +28,12 @@ scenario short_queue {
 scenario newest_first {
   request newest_checkout times 6000 every 5ms
   slow newest_db by 200ms from 5s until 10s
+}
+
+# Twice the workers clear the queue, and it stays clear when they're given back. Six aren't enough.
+scenario more_workers {
+  request checkout times 6000 every 5ms
+  slow db by 200ms from 5s until 10s
+  scale db to 8 at 15s
+  scale db to 4 at 20s
 }

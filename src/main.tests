@@ -305,10 +305,11 @@ test "the examples show what they say they do" with scenarios {
   })
 }
 
-test "the overload's example shows a queue that never clears, and two that do" with scenarios {
+test "the overload's example shows a queue that never clears, and three that do" with scenarios {
   with_tool(() => {
     report = run_command("--summary", input: overload_example.utf8_lossy()).stdout
     queues = report.split_text("\n\n").filter(section => section.contains("CLEARED AT"))
-    expect queues.map(table => table.words().last()) == ["30,345ms", "10,115ms", "10,205ms"]
+    expect queues.map(table => table.words().last())
+      == ["30,345ms", "10,115ms", "10,205ms", "15,225ms"]
   })
 }
