@@ -140,22 +140,35 @@ The calls of a parallel step go in the order in which they're written, and a pol
 
 ## What's proved, and what's tested
 
+The simulation keeps a record of each run, and the report is made from that record. Reading the file and writing the report are only tested, apart from the totals and the search for nested breakers below.
+
 **Proved of the record of every run that finishes:**
 - An inherited deadline is never later than its parent's.
-- Every call has exactly one outcome: none is left without one, and it never changes. Its caller is told only that outcome, at most once, and only while it's still waiting. The same goes for each wait for a worker, except that it's checked on every run, and not proved, that no call is left in a queue.
-- No caller waits for an attempt past a timeout around it, or past a deadline that it heeds. No attempt or step begins at that time or later. No call stays in the queue of a service that heeds deadlines past its deadline.
+- Every call has exactly one outcome, which never changes. Its caller is told only that outcome, at most once, and only while it's still waiting. One part of this is checked on every run, and not proved: that no call is left in a queue at the end.
+- No caller waits for an attempt past its own timeout, or past a deadline that it heeds, or sends one at that time or later.
+- A service that heeds deadlines begins no step at its deadline or later, and keeps no call in its queue past it.
+- The clock never runs backward, and skips nothing that's scheduled.
 
-It's only tested that a run finishes, that its record has the calls and the policies that the file asks for, that each outcome is the right one, that no caller gives up early, and that the report shows what's in the record.
+It's only tested that a run finishes, that it has the calls and the policies that the file asks for, and that each outcome and time is the right one. So it's only tested that no caller gives up early, and in what order things happen within an instant.
 
-**Proved of the parts:**
-- A breaker opens on its declared failures in a row. It then admits nothing during its cooldown, and no more than its declared trials after that, until one of them fails or all have passed. It blocks nothing else, the result of a call from before its last change doesn't affect it, and it reports each change as what it was. That the simulation asks it, obeys it and tells it each result is only tested. A breaker admits all that it wraps as one call, so the retries and backups inside it are sent even while it's open.
-- A retry or a backup is allowed exactly when it's within its count and can start in time, and it's due after exactly its backoff, doubled if declared, or its delay. If that time is too large to count, it's an error. That the simulation counts the attempts rightly, and sends the next one then, is only tested.
-- A service's pool only gives a call a worker if that leaves no more busy than the number that it was last given, and never keeps more calls waiting than its queue allows. A call waits only if every worker is busy, and is rejected only if the queue is full too. A worker that's handed back goes to the oldest waiting call that isn't expiring, or the newest if that's declared. It goes to no call only if there's none, or if it's one too many after a scaling down.
-- Scaling a pool takes no worker from a call, and leaves the queue's limit and order alone. Provided that no call joined the queue twice, the new workers go to waiting calls in the same order as freed ones, until either runs out. Scaling it to the number that it was last given changes nothing in it. That the simulation asks the pool once for each call, obeys it, and tells it of each answer, expiry and scaling at the right time is only tested, as are the figures in the table of queues.
-- The totals count each call and its work once, overall and across the services, and each extra call once across the policies. Working out a call's work and blame, which row it goes in, and what was wasted, too late or kept running, is only tested.
-- The clock never runs backward, and passes over no event. The order within an instant is only tested.
-- If the search for a breaker inside itself finds one, then one call names it twice, or a call that names it leads to another that does. The search checks each step between them as it goes, and would panic if there were none to take. That it misses none, and that the message has the right lines, is only tested.
+**Proved of each part by itself.** It's only tested that the simulation gives these parts the right numbers, tells them what happens at the right time, and obeys them.
+- **Breakers.** A breaker opens on its declared failures in a row, and admits nothing during its cooldown. Then it admits no more than its declared trials, until one fails or all have passed. It blocks nothing else, ignores the results of calls from before its last change, and reports each change rightly. It admits all that it wraps as one call, so the retries and backups inside it are sent even while it's open.
+- **Retries and backups.** One is allowed exactly when it's within its count and can start in time. It's due after exactly its delay or its backoff, doubled if that's declared. If that time is too large to count, it's an error.
+- **Workers.** A call only gets a worker if fewer are busy than the number that the service was last given. It waits only if every worker is busy, and is rejected only if the queue is full too. No more calls wait than the queue allows.
+- **Queues.** A freed worker goes to the oldest waiting call that isn't expiring, or the newest if that's declared. It goes to no call only if there's none, or if it's one worker too many after a scaling down.
+- **Scaling.** It takes no worker from a call, and leaves the queue's limit and order alone. New workers go to waiting calls in the same order as freed ones, until either runs out, provided that no call joined the queue twice. Scaling to the number that was last given changes nothing.
 
-**Checked on every run:** nothing is scheduled in the past. No call is left in a queue, gets a worker after it has left one, or begins once it has expired.
+**Proved of the totals:** each call and its work is counted once, overall and across the services, and each extra call once across the policies. Finding the calls in the record, and working out each one's work, blame and row, is only tested. So are what was wasted, too late or kept running, and the table of queues.
 
-**How the rest is tested.** Random files, with and without breakers, workers and scaling, are compared with a separate plain model. That covers each attempt's place in the tree, its times, deadline, outcome, blame, work and time in a queue, whether it was ignored or a trial, each change of a breaker, each queue's figures, and the totals. The model takes from the run which of two concurrent calls went first at the same instant. If a call was handed a worker at the instant of a timeout or a backup above it, the model takes their order from the run too. It also supposes the run's breaker verdicts and each call's turn for a worker, and then checks each against a plain breaker or queue of its own. Apart from that, the calls that are working and waiting are counted against each service's limits, and workers that are never all busy have to change nothing but the table of queues. Taking out a `scale` line has to change nothing before its time, adding one for the number that a service was last given has to change nothing at all, and one at 0ms has to do the same as declaring its number. The order of ties is tested apart from the model: each of its rules has an example, parallel calls in random files have to keep their written order, and adding or removing idle policies has to leave their reports the same, but for deadlines. Which files are refused for their breakers, and which rows add their call's line, are compared with plain searches of every pair. The faults that a call meets are compared with a plain search of the script. The parser, the options and the printed report are tested on examples, and speed on files that repeat each part of the language 200,000 times, and on queues of 200,000 calls.
+**Proved of the search for nested breakers:** if a file is refused for a breaker inside itself, then one call names it twice, or a call that names it leads to another that does. The search checks each step between the two as it goes, and would panic if it found none. It's only tested that it misses no such breaker, and that the message has the right lines.
+
+**Also checked on every run:** nothing is scheduled in the past, and no call gets a worker after it has left a queue, or begins once it has expired.
+
+**How the rest is tested:**
+- Random files, with and without breakers, workers and scaling, are compared with a separate plain model. That covers each attempt's place in the tree, its times, deadline, outcome, blame, work and time in a queue, and whether it was ignored or a trial. It also covers each change of a breaker, each queue's figures, and the totals.
+- The model takes some things from the run. One is which of two concurrent calls went first at the same instant. Another is the order when a call is handed a worker at the instant of a timeout or a backup above it. It also takes the breakers' verdicts and each call's turn for a worker, but then checks those against a plain breaker or queue of its own.
+- The order within an instant is tested apart from the model. Each of its rules has an example, and parallel calls in random files have to keep their written order. Adding or removing idle policies has to leave a report the same, but for deadlines.
+- The calls that are working and waiting are counted against each service's limits. Workers that are never all busy have to change nothing but the table of queues.
+- Taking out a `scale` line has to change nothing before its time. Adding one for the number that a service was last given has to change nothing at all, and one at 0ms has to do the same as declaring its number.
+- Plain searches check which files are refused for their breakers, which rows add their call's line, and which faults a call meets.
+- The parser, the options and the printed report are tested on examples. Speed is tested on files that repeat each part of the language 200,000 times, and on queues of 200,000 calls.
