@@ -48,6 +48,31 @@ test "$(grep -c '─ db ' out)" = 100000
 expect_exit 1 "$PROGRAM" storm --max-calls 1000
 expect_text err 'more calls than --max-calls 1000'
 
+# Without that option, the limit is 2,000,000 calls, blocked ones included. The option can raise it.
+cat > blocked <<'END'
+breaker b { failures 1 cooldown 1h trials 1 }
+service db {}
+scenario at_limit { request db | breaker b | retry 1999999  down db }
+scenario one_more { request db | breaker b | retry 2000000  down db }
+END
+expect_exit 1 "$PROGRAM" blocked --summary
+expect_text out 'became 1 call, 0 of them extra. Breakers blocked 1,999,999 more.'
+expect_text err 'scenario `one_more` makes more calls than the limit of 2,000,000'
+
+expect_exit 0 "$PROGRAM" blocked --summary --scenario one_more --max-calls 2000001
+expect_text out 'became 1 call, 0 of them extra. Breakers blocked 2,000,000 more.'
+
+# This storm would be 111,111,111 calls, which no memory could hold.
+awk 'BEGIN {
+  for (i = 1; i < 9; i++) print "service s" i " { call s" i + 1 " | retry 9 }"
+  print "service s9 { work 1ms }"
+  print "scenario calm { request s1 }  scenario storm { request s1  down s9 }"
+}' > endless
+expect_exit 1 "$PROGRAM" endless --summary
+expect_text err 'scenario `storm` makes more calls than the limit of 2,000,000; --max-calls raises it'
+"$PROGRAM" endless --summary --scenario calm | cmp - out
+expect_text out '1 request (1 ok) became 9 calls, 0 of them extra.'
+
 # A very long chain of services doesn't overflow the stack.
 awk 'BEGIN {
   for (i = 1; i < 100000; i++) print "service s" i " { call s" i + 1 " | timeout 1s }"
