@@ -5,7 +5,7 @@ import ./simulation
 import ./summary
 import ./tree
 
-pub data Settings { has_tree: Bool, max_depth: Count?, max_calls: Count? }
+pub data Settings { has_tree: Bool, max_depth: Count?, max_calls: Count }
 
 pub fn evaluate(plan: Plan, scenario: Scenario, settings: Settings) -> Text {
   run = simulation.run(plan, scenario, settings.max_calls)

@@ -8,7 +8,7 @@ import ./workers { Capacity }
 
 fn report_on(text: Str) -> Text {
   plan = parser.parse(text)
-  settings = Settings { has_tree: true, max_depth: none, max_calls: none }
+  settings = Settings { has_tree: true, max_depth: none, max_calls: simulation.default_max_calls }
   plan.scenarios.map(scenario => evaluate(plan, scenario, settings)).join("\n").trim_end()
 }
 
@@ -742,7 +742,7 @@ test "adding or removing idle policies changes nothing in a report but its deadl
 }
 
 fn first_report(plan: Plan) -> Text {
-  evaluate(plan, plan.scenarios[0], Settings { has_tree: true, max_depth: none, max_calls: none })
+  evaluate(plan, plan.scenarios[0], Settings { has_tree: true, max_depth: none, max_calls: simulation.default_max_calls })
 }
 
 test "workers that are never all busy add a table to a report, and change nothing else" (

@@ -22,6 +22,9 @@ pub data Run {
 pub type Verdict = trial | blocked
 pub data BreakerChange { breaker: Size, change: Change, at: Millis }
 
+// Every call stays in the record, so a run always has a limit.
+pub const default_max_calls = 2_000_000
+
 pub data TooManyCalls { limit: Count }
 
 type Event =
@@ -47,7 +50,7 @@ type Simulation {
   plan: read Plan,
   scenario: read Scenario,
   timeline: Timeline,
-  max_calls: Count?,
+  max_calls: Count,
   calls: Int = 0,  // sent or blocked
   agenda: Agenda<Event>,
   round: Int = 0,  // that of the last retry to be sent
@@ -60,7 +63,7 @@ type Simulation {
   changes: List<BreakerChange> = [],
 }
 
-pub fn run(plan: Plan, scenario: Scenario, max_calls: Count? = none) -> Run {
+pub fn run(plan: Plan, scenario: Scenario, max_calls: Count = default_max_calls) -> Run {
   // No call is left without an outcome.
   claim if succeeds {
     every span in result.spans.all { span.ending is not none }
@@ -361,7 +364,7 @@ fn Simulation.send(edit self, id: Size, call: Size) {
 
 fn Simulation.count_call(edit self) {
   @calls += 1
-  if @max_calls is some(limit) and @calls > limit { fail TooManyCalls { limit } }
+  if @calls > @max_calls { fail TooManyCalls { limit: @max_calls } }
 }
 
 // A call that arrives too late needs no worker.

@@ -183,6 +183,19 @@ test "a new request arrives after all else at its instant" (seed: u32) {
   }
 }
 
+test "a run finishes just if its calls, sent or blocked, are within the limit" (seed: u32) {
+  for text in random_plans.write_all(seed) {
+    plan = parser.parse(text)
+    whole = run(plan, plan.scenarios[0])
+    calls = whole.spans.all.count(span => span.task is :serve(_))
+      + whole.verdicts.count((_, verdict) => verdict is :blocked)
+    expect run(plan, plan.scenarios[0], calls).spans.all == whole.spans.all
+
+    limit = calls - 1
+    expect run(plan, plan.scenarios[0], limit) fails TooManyCalls { limit }
+  }
+}
+
 // Describes each attempt, in the order that they ended.
 fn endings(services: Str, script: Str) -> Text {
   plan = parser.parse("{services} scenario test \{ {script} }")
