@@ -11,10 +11,11 @@ import ./simulation
 // Runs the scenarios in FILE, or in standard input, and shows how their calls multiply.
 data Options {
   file: cli.FileOrDash?,
-  scenario: Text?,    // run only this scenario
-  summary: Bool,      // leave out the call tree
-  depth: Count?,      // draw only N levels of the call tree
-  max_calls: Count?,  // stop with an error if a scenario makes more than N calls
+  scenario: Text?,  // run only this scenario
+  summary: Bool,    // leave out the call tree
+  depth: Count?,    // draw only N levels of the call tree
+  // stop with an error if a scenario makes more than N calls
+  max_calls: Count = simulation.default_max_calls,
 }
 
 Options is cli.Cli {
@@ -52,7 +53,8 @@ fn run(options: Options) {
     output = report.evaluate(plan, scenario, settings) catch e {
       problem = match e {
         millis.Overflow(_) => "takes more milliseconds than can be counted"
-        simulation.TooManyCalls(excess) => "makes more calls than --max-calls {excess.limit} allows"
+        simulation.TooManyCalls(excess) =>
+          "makes more calls than the limit of {excess.limit.with_commas()}; --max-calls raises it"
       }
 
       fail Failure { exit_code: bad_plan, message: "scenario `{scenario.name}` {problem}" }

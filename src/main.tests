@@ -76,7 +76,13 @@ test "--max-calls stops a storm, even one that a breaker blocks" with scenarios 
     )
     expect run_command("storm --max-calls 10").exit_code == 0
     expect run_command("storm --max-calls 9")
-      == refusal(1, "scenario `s` makes more calls than --max-calls 9 allows")
+      == refusal(1, "scenario `s` makes more calls than the limit of 9; --max-calls raises it")
+  })
+}
+
+test "each scenario has the whole limit to itself" with scenarios {
+  with_tool(() => {
+    expect run_command("shop --max-calls 1") == run_command("shop")
   })
 }
 

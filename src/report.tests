@@ -742,7 +742,11 @@ test "adding or removing idle policies changes nothing in a report but its deadl
 }
 
 fn first_report(plan: Plan) -> Text {
-  evaluate(plan, plan.scenarios[0], Settings { has_tree: true, max_depth: none, max_calls: simulation.default_max_calls })
+  evaluate(plan, plan.scenarios[0], Settings {
+    has_tree: true,
+    max_depth: none,
+    max_calls: simulation.default_max_calls,
+  })
 }
 
 test "workers that are never all busy add a table to a report, and change nothing else" (

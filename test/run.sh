@@ -27,6 +27,7 @@ expect_text err 'no such file or folder'
 
 expect_exit 0 "$PROGRAM" --help
 expect_text out usage
+expect_text out '2000000 by default'
 
 expect_exit 3 sh -c '"$PROGRAM" in > /dev/full'
 expect_text err 'the output is incomplete'
@@ -46,7 +47,7 @@ test "$(grep -c '─ db ' out)" = 100000
 "$PROGRAM" < storm | cmp - out
 
 expect_exit 1 "$PROGRAM" storm --max-calls 1000
-expect_text err 'more calls than --max-calls 1000'
+expect_text err 'more calls than the limit of 1,000'
 
 # Without that option, the limit is 2,000,000 calls, blocked ones included. The option can raise it.
 cat > blocked <<'END'
