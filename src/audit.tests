@@ -201,6 +201,25 @@ test "each call has one answer and keeps to its time, whatever the policies" (se
   }
 }
 
+test "a call that reaches a service while it's down never succeeds, waits or is rejected" (
+  seed: u32,
+) {
+  for text in random_plans.write_all(seed) {
+    plan = parser.parse(text)
+    outages = plan.scenarios[0].faults.filter(fault => fault.effect is :down)
+    for attempt in Audit(simulation.run(plan, plan.scenarios[0])).attempts {
+      is_in_outage = outages.any(outage => {
+        outage.service == plan.calls[attempt.call].callee
+          and outage.from <= attempt.sent_at < (outage.until else no_limit)
+      })
+
+      if not is_in_outage { continue }
+      expect attempt.ending.outcome is :down | :timed_out | :blocked
+      expect attempt.time_queued() == 0 and attempt.children.is_empty()
+    }
+  }
+}
+
 // Lists all that really got past a breaker, whatever the run says of its verdicts.
 fn passages_through(plan: Plan, spans: [Span], breaker: Size) -> List<Passage> {
   var passages = List<Passage>()

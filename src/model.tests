@@ -5,7 +5,7 @@
 // It does the same with each call's turn for a worker, and plain queues.
 import ./plain_breaker { History, Passage }
 import ./plain_queue { Replay, Stay, Turn }
-import ./plan { Plan, Scenario, Site }
+import ./plan { Fault, Plan, Scenario, Site }
 import ./simulation { Run, Verdict }
 import ./spans { Outcome }
 import ./ties { Instant, Ties, call_name, extra_name, request_name }
@@ -88,6 +88,8 @@ fn Model.stay(self, visit: Visit) -> Stay {
   expiry = Instant { at: @patience(visit), order: @ties.expiries.get(visit.name) else no_limit }
   Stay {
     arrived: Instant { at: visit.from, order: @ties.arrivals[visit.name] },
+    finds_outage: @faults(@plan.calls[visit.call].callee, visit.from)
+      .any(one => one.effect is :down),
     answered: Instant { at: visit.until, order: @ties.answers[visit.name] },
     expires: if expiry.at == no_limit { none } else { expiry },
   }
@@ -250,6 +252,13 @@ fn Model.patience(self, visit: Visit) -> Int {
   }
 }
 
+// Returns those that are in force at that time.
+fn Model.faults(self, service: Size, at: Int) -> List<Fault> {
+  @scenario.faults.filter(
+    fault => fault.service == service and fault.from <= at < (fault.until else no_limit)
+  )
+}
+
 // Works out the callee's side of `own`, and adds the calls that it makes to `below`.
 fn Model.serve(self, edit own: Visit, edit below: List<Visit>) -> Outcome {
   service = @plan.calls[own.call].callee
@@ -263,10 +272,7 @@ fn Model.serve(self, edit own: Visit, edit below: List<Visit>) -> Outcome {
     if turn.outcome is not :ok { return turn.outcome }
   }
 
-  began_at = own.until
-  faults = @scenario.faults.filter(
-    fault => fault.service == service and fault.from <= began_at < (fault.until else no_limit)
-  )
+  faults = @faults(service, own.until)
   for fault in faults {
     if fault.effect is :slow(delay) { own.add_work(delay) }
   }

@@ -7,9 +7,9 @@ import ./workers { Capacity }
 
 // A call that arrived in time. Its answer only counts if it has a worker, and its expiry only if
 // it's still waiting.
-pub data Stay { arrived: Instant, answered: Instant, expires: Instant? }
+pub data Stay { arrived: Instant, finds_outage: Bool, answered: Instant, expires: Instant? }
 
-// When a call got its worker, expired or was rejected.
+// When a call got its worker, expired or was turned away.
 pub data Turn { at: Int, outcome: Outcome }
 
 // There's a turn for each stay, which is none if the call was left waiting.
@@ -40,6 +40,7 @@ pub fn replay(capacity: Capacity, scalings: [Scaling], stays: [Stay]) -> Replay 
         working.push(id)
         found.turns[id] = Turn { at, outcome: :ok }
       }
+      :arrival if stays[id].finds_outage => found.turns[id] = Turn { at, outcome: :down }
       :arrival if capacity.queue == queue.size => found.turns[id] = Turn { at, outcome: :rejected }
       :arrival => queue.push(id)
       :expiry => if queue.find(id) is some(place) {
