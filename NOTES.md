@@ -1,7 +1,7 @@
 # Notes
 
 ## Open questions
-- What becomes of busy workers when a service is scaled down? The ticket doesn't say. Nothing is ever canceled, and rule 12 allows no call without a worker, so for now each stays until its call is answered. Until then the service has more workers than it was told to, and those count toward a later scaling up.
+None.
 
 ## Rules that must always hold
 1. An inherited deadline is never later than its parent's.
@@ -17,10 +17,8 @@
 11. A file that's refused for its breakers really has two such uses of one.
 12. A service never handles more calls at once than its workers, or keeps more waiting than its queue allows, and no worker stays free while a call that could take it waits. A busy worker stays through a scaling down, but no call gets a worker unless fewer are busy than the number that the service was last given.
 13. Every call that waits either gets a worker or expires, once, and its caller gets exactly one outcome.
-14. A file without `workers` gives exactly the report that it gave before there were workers.
-15. A scenario without `scale` gives exactly the report that it gave before there was scaling.
-16. Scaling changes nothing that happened before its time.
-17. Scaling a service to the number that it was last given changes nothing.
+14. Scaling changes nothing that happened before its time.
+15. Scaling a service to the number that it was last given changes nothing.
 
 ## Other rules that a user would notice
 - A breaker decides once about all that it wraps. So in `retry 3 | breaker b` a call that was let in keeps retrying after `b` opens, and one trial call may be four attempts. In `breaker b | retry 3`, every attempt has to get past `b`.
