@@ -19,6 +19,7 @@ None.
 13. Every call that waits either gets a worker or expires, once, and its caller gets exactly one outcome.
 14. Scaling changes nothing that happened before its time.
 15. Scaling a service to the number that it was last given changes nothing.
+16. A call that reaches a service while it's down never succeeds.
 
 ## Other rules that a user would notice
 - A breaker decides once about all that it wraps. So in `retry 3 | breaker b` a call that was let in keeps retrying after `b` opens, and one trial call may be four attempts. In `breaker b | retry 3`, every attempt has to get past `b`.
@@ -28,10 +29,11 @@ None.
 - Scaling down takes away the free workers at once, and then the first busy ones to be freed. With 4 busy and a scaling to 1, the fourth to answer is the first to hand its worker on. A scaling to 5 before any of them has answered adds just one.
 - Scaling a service that's never called gives it no row in the report. A wrong `scale` line is a mistake whichever scenario is run, and two at one time are refused even if their numbers agree.
 - Only a worker or an expiry takes a call out of a queue. A copy that lost to a backup keeps its place, as does a late call to a service that ignores deadlines.
+- A call that's answered `down` for want of a free worker counts as a call, but as neither expired nor rejected.
 - A rejected call counts as a call, with no work. It's a failure like any other to retries, backups, breakers and callers, and the closing count of requests lists it last.
-- A fault applies to the calls that begin from its `from` up to, but not at, its `until`. It doesn't touch a call that began earlier. A call begins when it arrives, or if it has to wait, when it gets its worker. So a service that's down still queues and rejects calls while its workers are busy.
-- Scripted delays that overlap add up, and come before a service's first step. A service that's both slow and down fails after the delay.
-- A service that heeds deadlines answers `timed out`, with no work, to a call whose deadline has already passed. That call neither waits nor is rejected, and doesn't count as expired. The service also answers `timed out`, and not `failed`, if one of its calls fails exactly at the deadline.
+- A fault applies to the calls that begin from its `from` up to, but not at, its `until`. It doesn't touch a call that began earlier. A call begins when it arrives, or if it has to wait, when it gets its worker. So a call that was working or waiting all through an outage can still succeed.
+- Scripted delays that overlap add up, and come before a service's first step. A service that's both slow and down fails after the delay, unless the call finds no free worker.
+- A service that heeds deadlines answers `timed out`, with no work, to a call whose deadline has already passed, even in an outage. That call neither waits nor is rejected, and doesn't count as expired. The service also answers `timed out`, and not `failed`, if one of its calls fails exactly at the deadline.
 - A breaker counts every outcome but `ok` as a failure, including a timeout that was set outside it. A retry treats `blocked` like any other failure.
 - A timeout that makes a retry give up, because the backoff is longer still, isn't idle. Without it, the run would last until that retry.
 - A trial call that never times out keeps its breaker open until it ends.
@@ -63,5 +65,6 @@ So:
 - An answer is followed through before the call that got its worker takes its first step. So the caller's next call reaches a shared breaker before that step does.
 - A worker that's freed at the instant of a scaling down already goes by the lower number, and a call that arrives at the instant of a scaling up by the higher one.
 - A call can't get a worker at the instant that it expires. The worker goes to the next in the queue, or is free for a newcomer. But the call takes up room in the queue until its turn among the timeouts, so a newcomer that comes before that can be rejected.
+- A call that arrives during an outage doesn't wait for a worker that's freed later in that instant.
 - A call that was let in just before its breaker opened is still sent.
 - If two copies of a call succeed at the same instant, the first to answer in this order wins. That needn't be the one that was sent first.

@@ -122,6 +122,8 @@ A service handles any number of calls at once, unless it declares `workers`. Eac
 | `queue N` | Lets at most N calls wait, which may be 0. A call that finds the queue full is `rejected` at once. |
 | `newest first` | Gives a free worker to the call that joined the queue last, and not first. |
 
+A call that arrives while the service is down, and finds no free worker, is answered `down` at once. It neither waits nor is rejected, and has no work, even if the service is slow too.
+
 If the service heeds deadlines, a waiting call expires at its deadline, and is answered `timed out`. [examples/overload.calls](examples/overload.calls) shows retries keeping a queue full long after a fault is over, and how a short queue, `newest first` or a few seconds with more workers cures that.
 
 `scale db to 8 at 15s`, in a scenario, tells a service that declares `workers` to change to that many, up or down. The number is at least 1, and the time is 0ms if you leave out `at`. A scenario can have any number of these lines, in any order, but can't scale one service twice at one time. The queue's limit and order stay as declared, and the next scenario starts afresh.

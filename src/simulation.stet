@@ -394,8 +394,10 @@ fn Simulation.ask_for_worker(edit self, id: Size, service: Size) -> Outcome? {
   }
 
   budget = @spans.all[id].budget
-  match @pool(service).admit(id, budget) {
+  is_down = @timeline.is_down(service, @agenda.now)
+  match @pool(service).admit(id, budget, is_down) {
     :begins => :ok
+    :down => :down
     :rejected => :rejected
     :waits => {
       if budget.cutoff is some(cutoff) { @schedule(cutoff, :cutoff(id)) }

@@ -312,6 +312,19 @@ test "a call meets the faults that are in force when it gets its worker" {
   expect served(one_worker, script) == ["db 0-15 ok", "db 0-25 ok", "db 0-25 down"]
 }
 
+test "a call that's sent into an outage only meets its delay if it finds a free worker" {
+  script = "request db times 2 every 0ms  down db  slow db by 5ms"
+  expect served(each(one_worker, one_place, `service db workers 1 queue 0 {}`), script)
+    == ["db 0-5 down", "db 0-0 down"]
+}
+
+test "a call that's sent into an outage can't have a worker that's freed later in that instant" {
+  services = one_worker + `service web { work 10ms call db }`
+  faults = "down db from 10ms  slow db by 5ms from 10ms"
+  expect served(services, "request web  request db  {faults}").last() == "db 10-10 down"
+  expect served(services, "request db  request web  {faults}").last() == "db 10-15 down"
+}
+
 test "a call expires at its deadline, though its caller ignores that" {
   services = one_worker + `service web ignores deadlines { call db }`
   expect served(services, "request db  request web | timeout 4ms")
@@ -385,7 +398,7 @@ test "an answer loses a tie with a timeout or a backup if its worker is freed af
   expect endings(timed, "{before}  down db from 10ms").contains("db 1-10 down")
   expect endings(timed, "{after}  down db from 10ms").contains("db 1-10 timed out")
   expect waits(backed, "{before}  down db from 10ms") == ["db 0-0 ok", "db 1-10 ok"]
-  expect waits(backed, "{after}  down db from 10ms") == ["db 0-0 ok", "db 1-10 ok", "db 10-10 ok"]
+  expect waits(backed, "{after}  down db from 10ms") == ["db 0-0 ok", "db 1-10 ok", "db 10-10 down"]
 }
 
 const two_workers = `service db workers 2 { work 10ms } `
@@ -444,7 +457,7 @@ fn expect_within_capacity(all: [Span], service: Size, capacity: Capacity, scalin
   for scaling in scalings { changes.push((Instant { at: scaling.at }, 0, 0)) }
   for id, opened in ties.openings(all) {
     wait = all[id]
-    if wait.task != :wait(service) or wait.end().outcome is :rejected { continue }
+    if wait.task != :wait(service) or wait.end().outcome is :rejected | :down { continue }
     serve = all[wait.parent else panic("a wait is part of no call")]
     (left, answered) = (instant_of(wait.end()), instant_of(serve.end()))
     expect wait.budget.allows_start(left.at) == (wait.end().outcome is :ok)

@@ -36,8 +36,8 @@ pub fn Timeline.delay(self, service: Size, began_at: Millis) -> Millis {
   Millis.of(@period(service, began_at).delay) else fail millis.Overflow {}
 }
 
-pub fn Timeline.is_down(self, service: Size, began_at: Millis) -> Bool {
-  @period(service, began_at).outages > 0
+pub fn Timeline.is_down(self, service: Size, at: Millis) -> Bool {
+  @period(service, at).outages > 0
 }
 
 fn Timeline.period(self, service: Size, at: Millis) -> Period {

@@ -8,7 +8,7 @@ pub type QueueLimit = Int where it >= 0
 // With no `queue`, any number of calls can wait.
 pub data Capacity { workers: Count, queue: QueueLimit? = none, is_newest_first: Bool = false }
 
-pub type Admission = begins | waits | rejected
+pub type Admission = begins | waits | rejected | down
 
 // A call that expires isn't looked for in `line`, which would be slow in a long queue. It stays
 // there until a free worker passes over it.
@@ -38,11 +38,14 @@ pub fn Pool.new(capacity: Capacity) -> Pool {
   Pool { capacity }
 }
 
-pub fn Pool.admit(edit self, call: Size, budget: Budget) -> Admission {
+pub fn Pool.admit(edit self, call: Size, budget: Budget, is_down: Bool) -> Admission {
   // A call only waits if every worker is busy, and is only rejected if the queue is full too.
   claim (result is :begins) == (old @busy < @capacity.workers)
   claim (result is :rejected)
-    == (old @busy >= @capacity.workers and @capacity.queue == old @waiting.size)
+    == (old @busy >= @capacity.workers and not is_down and @capacity.queue == old @waiting.size)
+
+  // A service that's down lets no call wait, since the wait could outlast the outage.
+  claim (result is :down) == (old @busy >= @capacity.workers and is_down)
 
   claim @capacity == old @capacity
   claim @busy == old @busy + (if result is :begins { 1 } else { 0 })
@@ -58,6 +61,7 @@ pub fn Pool.admit(edit self, call: Size, budget: Budget) -> Admission {
     return :begins
   }
 
+  if is_down { return :down }
   if @capacity.queue is some(limit) and @waiting.size >= limit { return :rejected }
   @waiting[call] = budget
   @line.push_back(call)
