@@ -137,6 +137,19 @@ pub fn with_scalings(text: Str, seed: u32) -> Text {
   "{text.trim_suffix("}")}{script}}"
 }
 
+// Has each client that fails try again much later, so that a run often ends with a blocked call.
+pub fn with_late_retries(text: Str) -> Text {
+  lines = text.lines().map(line => {
+    if line.starts_with("request ") {
+      "{line} | breaker late | retry 1 backoff 1s"
+    } else {
+      "{line}"
+    }
+  })
+
+  "breaker late \{ failures 2 cooldown 1h trials 1 }\n" + lines.join("\n")
+}
+
 // One file of each kind: without workers, with them, and with them scaled.
 pub fn write_all(seed: u32) -> List<Text> {
   files = [write(seed, has_breakers: false), write(seed, has_breakers: true), write_busy(seed)]

@@ -915,6 +915,21 @@ fn first_report(plan: Plan) -> Text {
   })
 }
 
+fn printed_time(word: Str) -> Int? { (try word.strip_suffix("ms")).replace(",", "").to_int() }
+
+// A row's first two times are when it was sent and when it ended.
+test "nothing in a report's tree ends after all was quiet" (seed: u32) {
+  files = random_plans.write_all(seed)
+  for text in files + files.map(random_plans.with_late_retries) {
+    report = report_on(text)
+    sentence = report.cut_text("All was quiet at ").1 else continue
+    quiet_at = printed_time(sentence.trim_suffix(".")) else panic("{sentence}")
+    for row in report.split_text("\n\n").list()[1].lines()[1..] {
+      expect row.words().filter_map(printed_time)[1] <= quiet_at
+    }
+  }
+}
+
 test "workers that are never all busy add a table to a report, and change nothing else" (
   seed: u32,
 ) {

@@ -35,6 +35,19 @@ pub fn Totals.new(plan: Plan, audit: Audit) -> Totals {
       )
   }
 
+  // All is quiet once every attempt has ended and every service has answered, and no later.
+  claim if succeeds {
+    every attempt in audit.attempts {
+      attempt.ending.at <= result.quiet_at and (attempt.serving?.ended_at else 0) <= result.quiet_at
+    }
+  }
+
+  claim if succeeds and not audit.attempts.is_empty() {
+    any attempt in audit.attempts {
+      attempt.ending.at == result.quiet_at or attempt.serving?.ended_at == result.quiet_at
+    }
+  }
+
   var totals = Totals {}
   for attempt in audit.attempts {
     serving = attempt.serving else {

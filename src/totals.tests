@@ -14,7 +14,7 @@ fn load_of(visits: [Visit]) -> Load {
 }
 
 fn expected_totals(plan: Plan, sent: [Visit]) -> Totals {
-  var totals = Totals { all: load_of(sent), quiet_at: sent.map(visit => visit.until).max() else 0 }
+  var totals = Totals { all: load_of(sent) }
   for service, visits in sent.group_by(visit => plan.calls[visit.call].callee) {
     totals.by_service[service] = load_of(visits)
   }
@@ -37,13 +37,19 @@ fn checked_totals(text: Str) -> Totals {
   sent = visits.filter(visit => visit.was_sent())
 
   totals = Totals(plan, Audit(run))
-  expect totals == Totals { ..expected_totals(plan, sent), blocked: visits.size - sent.size }
+  expect totals == Totals {
+    ..expected_totals(plan, sent),
+    blocked: visits.size - sent.size,
+    quiet_at: visits.map(visit => max(visit.until, visit.ended.at)).max() else 0,
+  }
+
   expect totals.extra_calls() == sent.count(visit => visit.blame is not none)
   totals
 }
 
 test "the totals match the model's" (seed: u32) {
-  for text in random_plans.write_all(seed) {
+  files = random_plans.write_all(seed)
+  for text in files + files.map(random_plans.with_late_retries) {
     all = checked_totals(text).all
     expect all.late <= all.wasted <= all.work
   }
