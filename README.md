@@ -138,6 +138,7 @@ The calls of a parallel step go in the order in which they're written, and a pol
 - An extra call is blamed on the nearest retry or backup above it. EXTRA ATTEMPTS are those that the policy sent itself. LED TO counts the first attempts that they made further down, and WORK is the work of both.
 - LINE is where the policy is written, which for a named policy is in its declaration. If rows for different calls would have the same CALL, POLICY and LINE, each adds its call's own line, as in `checkout -> stock (line 5)`. Calls or policies that share a line may still look alike.
 - A service's WORK is its `work` steps and scripted delays, and not its waits for others or for a worker. It's WASTED unless its answer went into a request that succeeded. TOO LATE is the part that was done after any caller above it had given up, and KEPT RUNNING counts the calls that were still going then, even in a queue, or began later.
+- If any call kept running, the report ends with "All was quiet". That's the last time at which a service answered or an attempt ended, even one that was blocked or ignored.
 - Each service that was called and declares `workers` has a row in a second table. WORKERS is the lowest and the highest number that the scenario asks for, as in `4 to 8`, even after its last call. That includes the declared number, unless it's replaced at 0ms. PEAK QUEUE is the most calls left waiting at the end of any instant. LONGEST WAIT includes the calls that expired. CLEARED AT is when the last wait of more than 0ms ended.
 
 ## What's proved, and what's tested

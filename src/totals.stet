@@ -19,7 +19,7 @@ pub data Totals {
   by_service: Map<Size, Load> = Map(),
   by_policy: Map<Site, Extras> = Map(),
   blocked: Int = 0,      // These weren't sent, so they're in no Load.
-  quiet_at: Millis = 0,  // when the last service stopped
+  quiet_at: Millis = 0,  // the last time that a service answered or an attempt ended
 }
 
 pub fn Totals.new(plan: Plan, audit: Audit) -> Totals {
@@ -48,14 +48,14 @@ pub fn Totals.new(plan: Plan, audit: Audit) -> Totals {
     }
   }
 
-  var totals = Totals {}
+  stops = audit.attempts.map(attempt => max(attempt.ending.at, attempt.serving?.ended_at else 0))
+  var totals = Totals { quiet_at: stops.max() else 0 }
   for attempt in audit.attempts {
     serving = attempt.serving else {
       totals.blocked += 1
       continue
     }
 
-    totals.quiet_at = max(totals.quiet_at, serving.ended_at)
     totals.all.add(serving)
     edit service = totals.by_service.get_or_insert(plan.calls[attempt.call].callee, Load {})
     service.add(serving)
