@@ -28,6 +28,43 @@ test "every scenario is run, from a file or from standard input" with scenarios 
   })
 }
 
+test "a lone CR ends a comment, and counts as a line" with scenarios {
+  with_tool(() => {
+    text = "service db \{}\r\nscenario a \{ request db }\r# an outage\r\r"
+      + "scenario b \{\r  request db | retry 1  # once more\r  down db\r}\r"
+    expected = """
+      == a ==
+
+      CALL       SENT  ENDED  DEADLINE  OUTCOME  NOTES
+      request 1   0ms    0ms            ok
+      └─ db       0ms    0ms         -  ok
+
+      SERVICE  CALLS  KEPT RUNNING  WORK  WASTED  TOO LATE
+      db           1             0   0ms     0ms       0ms
+
+      1 request (1 ok) became 1 call, 0 of them extra.
+      Of 0ms of work, 0ms was wasted.
+
+      == b ==
+
+      CALL       SENT  ENDED  DEADLINE  OUTCOME  NOTES
+      request 1   0ms    0ms            down
+      ├─ db       0ms    0ms         -  down
+      └─ db       0ms    0ms         -  down     retry 1/1 (line 6)
+
+      CALL              POLICY   LINE  EXTRA ATTEMPTS  LED TO  WORK
+      the client -> db  retry 1     6               1       0   0ms
+
+      SERVICE  CALLS  KEPT RUNNING  WORK  WASTED  TOO LATE
+      db           2             0   0ms     0ms       0ms
+
+      1 request (1 down) became 2 calls, 1 of them extra.
+      Of 0ms of work, 0ms was wasted.
+      """
+    expect run_command("", input: text) == CommandResult { exit_code: 0, stdout: expected + "\n" }
+  })
+}
+
 test "each failure has its message and its exit code" with scenarios {
   with_tool(() => {
     expect run_command("x") == refusal(2, "\"x\": no such file or folder")
