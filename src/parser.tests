@@ -1,3 +1,4 @@
+import random { Rng }
 import ./random_plans
 
 fn problem(text: Str) -> Text {
@@ -184,4 +185,56 @@ test "a damaged file is read or refused, without a panic" (seed: u32, position: 
   index = Int(position) % input.size
   if byte is some(new_byte) { input[index] = new_byte } else { input.truncate(index) }
   _ = problem(input.utf8_lossy())
+}
+
+// None of these ends a line, though some programs take them to.
+const false_endings: List<Text> = ["\u{b}", "\u{c}", "\u{1c}", "\u{85}", "\u{2028}", "\u{2029}"]
+
+test "nothing but LF and CR ends a comment or a line" {
+  for ending in false_endings {
+    expect problem("# a{ending}b\n# c{ending}d")
+      == "2:6: expected a `scenario` to run, but found the end of the file"
+  }
+}
+
+// Adds comments and blank lines to a random file.
+fn annotated_lines(edit rng: Rng, seed: u32) -> List<Text> {
+  var lines = List<Text>()
+  for line in random_plans.write(seed, has_breakers: true).lines() {
+    lines.push(if rng.chance(0.3) { "{line}  # é }" } else { line })
+    if rng.chance(0.2) {
+      lines.push(if rng.chance(0.5) { "" } else { "#" })
+    }
+  }
+
+  lines
+}
+
+fn with_mixed_endings(edit rng: Rng, lines: [Text]) -> Text {
+  var text = ""
+  for line in lines {
+    text += line
+
+    // After a CR, an LF would be part of the same ending.
+    text += ["\r", "\r\n", "\n"][rng.below(if text.ends_with("\r") { 2 } else { 3 })]
+  }
+
+  text
+}
+
+// A plan holds every line that a report shows.
+test "a file gives the same plan or the same mistake with any line endings" (seed: u32) {
+  var rng = random.new(seed)
+  lines = annotated_lines(edit rng, seed)
+  at = rng.below(lines.size)
+  cut_short = lines[..at]
+  damaged = lines[..at] + ["{lines[at]} ?"] + lines[at + 1..]
+  for file in [lines, copy cut_short, damaged] {
+    plain = file.map(line => "{line}\n").join("")
+    mixed = with_mixed_endings(edit rng, file)
+    for text in [plain.replace("\n", "\r"), plain.replace("\n", "\r\n"), mixed] {
+      expect problem(text) == problem(plain)
+      if problem(plain) == "accepted" { expect parse(text) == parse(plain) }
+    }
+  }
 }
