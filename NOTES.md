@@ -21,6 +21,7 @@ None.
 15. Scaling a service to the number that it was last given changes nothing.
 16. A call that reaches a service while it's down never succeeds.
 17. Nothing in a report's tree ends after "All was quiet".
+18. A file gives the same answer whether its lines end in LF, CR LF or a lone CR.
 
 ## Other rules that a user would notice
 - A breaker decides once about all that it wraps. So in `retry 3 | breaker b` a call that was let in keeps retrying after `b` opens, and one trial call may be four attempts. In `breaker b | retry 3`, every attempt has to get past `b`.

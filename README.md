@@ -97,6 +97,8 @@ scenario bad_day {
 }
 ```
 
+A comment runs from `#` to the end of its line. LF, CR LF and a lone CR each end one line, and nothing else does.
+
 A duration is a whole number of `ms`, `s`, `m` or `h`. You can leave out `at`, `times … every …`, `from` and `until`. Declare a breaker or a named policy above its first use. Services can come in any order, but can't call each other in a circle.
 
 Each policy wraps everything to its left. So `timeout 1s | retry 2` allows a second for each attempt, and `retry 2 | timeout 1s` a second for all three.

@@ -31,7 +31,9 @@ type ServiceName {
 }
 
 pub fn parse(text: Str) -> Plan {
-  var parser = Parser { tokens: Tokens(text) }
+  // The scanner only ends a comment or counts a line at an LF.
+  source = text.replace("\r\n", "\n").replace("\r", "\n")
+  var parser = Parser { tokens: Tokens(source) }
   while not parser.tokens.is_at_end() { parser.declaration() }
   heights = parser.check_services()
   parser.check_scalings()
