@@ -168,6 +168,34 @@ test "a breaker that's used at two levels is refused, even if no scenario gets t
   })
 }
 
+test "a named policy can stand for 100 policies and no more, but a call can have more"
+    with scenarios {
+  with_tool(() => {
+    policies = "policy ten = timeout 1s{" | timeout 1s".repeat(9)}\n"
+      + "policy hundred = ten{" | ten".repeat(9)}\n"
+    db = "service db \{ work 1ms }\n"
+    expected = """
+      == s ==
+
+      CALL       SENT  ENDED  DEADLINE  OUTCOME  NOTES
+      request 1   0ms    1ms            ok
+      └─ db       0ms    1ms   1,000ms  ok
+
+      SERVICE  CALLS  KEPT RUNNING  WORK  WASTED  TOO LATE
+      db           1             0   1ms     0ms       0ms
+
+      1 request (1 ok) became 1 call, 0 of them extra.
+      Of 1ms of work, 0ms was wasted.
+      """
+    expect run_command("", input: policies + db + `scenario s { request db | hundred | hundred }`)
+      == CommandResult { exit_code: 0, stdout: expected + "\n" }
+
+    unused = "policy oversized = hundred | retry 1\n"
+    expect run_command("", input: policies + unused + db + `scenario s { request db }`)
+      == refusal(1, "-:3:8: policy `oversized` stands for more than the limit of 100 policies")
+  })
+}
+
 test "an overload outlasts its cause, unless the queue is short" with scenarios {
   with_tool(() => {
     text = """
