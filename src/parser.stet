@@ -12,12 +12,16 @@ import ./workers { Capacity }
 
 const built_in_policies: List<Text> = ["timeout", "retry", "backup", "breaker"]
 
+// A named policy is written out as it's read. Without a limit, each line could double the last.
+const max_named_layers = 100
+type NamedLayers = List<Layer> where it.size <= max_named_layers
+
 type Parser {
   tokens: Tokens,
   plan: Plan = Plan {},
   service_names: Map<Text, ServiceName> = Map(),
   breaker_ids: Map<Text, Size> = Map(),
-  named_policies: Map<Text, List<Layer>> = Map(),
+  named_policies: Map<Text, NamedLayers> = Map(),
   scenario_names: Set<Text> = Set(),
   call_offsets: List<Size> = [],  // by the call's id
 }

@@ -112,6 +112,42 @@ test "a named policy stands for its layers, which keep their own lines" {
   expect problem("policy retry = timeout 1s") == "1:8: there's already a policy named `retry`"
 }
 
+// Each of these is a policy of its own, or else names one of those above.
+fn draw_policies(edit rng: Rng, sizes: [Int]) -> (Text, Int) {
+  var names = List<Text>(), size = 0
+  for _ in 0..rng.between(1, 6) {
+    if sizes.is_empty() or rng.chance(0.3) {
+      names.push(["timeout 1h", "retry 1", "backup 1 after 1ms"][rng.below(3)])
+      size += 1
+    } else {
+      id = rng.below(sizes.size)
+      names.push("p{id}")
+      size += sizes[id]
+    }
+  }
+
+  (names.join(" | "), size)
+}
+
+test "a file is refused just if a named policy stands for more than 100" (seed: u32) {
+  var rng = random.new(seed), above = "", sizes = List<Int>()
+  loop {
+    (policies, size) = draw_policies(edit rng, sizes)
+    rest = "service a \{} scenario s \{ request a | {policies} }"
+    expect parse(above + rest).calls[0].layers.size == size
+
+    id = sizes.size
+    above += "policy p{id} = {policies}\n"
+    if size > 100 {
+      expect problem(above + rest)
+        == "{id + 1}:8: policy `p{id}` stands for more than the limit of 100 policies"
+      return
+    }
+
+    sizes.push(size)
+  }
+}
+
 fn capacity_of(clauses: Str) -> Capacity? {
   parse("service a {clauses} \{} scenario s \{ request a }").services[0].capacity
 }
