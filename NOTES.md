@@ -12,7 +12,7 @@ None.
 6. All work is counted, including what runs on after its caller gave up.
 7. The virtual clock never runs backward, and the same file always gives the same report.
 8. A call or a scenario doesn't get much slower because the file has many faults, breakers, `scale` lines or other scenarios, or because a queue is long, even if its calls expire.
-9. Adding or removing an idle policy changes no call's place in the tree, times, outcome or blame, and no breaker's changes. Only deadlines may differ. An idle policy is a timeout far longer than the run, or a retry or a backup that never sends anything.
+9. Adding or removing an idle policy changes no call's place in the tree, times, outcome or blame, and no breaker's changes. Only deadlines may differ. An idle policy is a timeout far longer than the run, or a retry or a backup that never sends anything. It still counts toward the 100 that a named policy may stand for.
 10. In a file that's accepted, no call ever meets a breaker that already wraps it.
 11. A file that's refused for its breakers really has two such uses of one.
 12. A service never handles more calls at once than its workers, or keeps more waiting than its queue allows, and no worker stays free while a call that could take it waits. A busy worker stays through a scaling down, but no call gets a worker unless fewer are busy than the number that the service was last given.

@@ -103,6 +103,8 @@ A duration is a whole number of `ms`, `s`, `m` or `h`. You can leave out `at`, `
 
 Each policy wraps everything to its left. So `timeout 1s | retry 2` allows a second for each attempt, and `retry 2 | timeout 1s` a second for all three.
 
+A named policy may stand for at most 100 policies, counting all that the named ones in it stand for, and any that do nothing. More is a mistake in the file, even if no call uses it. A call can have any number of policies.
+
 | Policy | What it does |
 |-|-|
 | `timeout D` | Stops waiting after D. Every call below inherits that deadline, or an earlier one. |

@@ -132,28 +132,25 @@ fn Parser.call(edit self, at: Size, caller: Size) -> Size {
 
 // `at` is the offset of the word `call` or `request`.
 fn Parser.finish_call(edit self, at: Size, caller: Size?, callee: Size) -> Size {
-  layers: List<Layer> = if @tokens.eat_symbol("|") { @layers() } else { [] }
+  var layers = List<Layer>()
+  while @tokens.eat_symbol("|") { @add_policy(edit layers) }
   @plan.calls.push(Call { caller, callee, line: @tokens.line_at(at), layers })
   @call_offsets.push(at)
   @plan.calls.size - 1
 }
 
-fn Parser.layers(edit self) -> List<Layer> {
-  var layers = List<Layer>()
-  loop {
-    at = @tokens.offset()
-    if @built_in_policy() is some(policy) {
-      layers.push(Layer { policy, line: @tokens.line_at(at) })
-    } else {
-      name = @tokens.name("a policy")
-      layers.extend(
-        @named_policies.get(name.text)
-          else fail @tokens.error(name.at, "there's no policy named `{name.text}` above this point")
-      )
-    }
-
-    if not @tokens.eat_symbol("|") { return layers }
+// Reads one policy, or the name of several, and adds it to `layers`.
+fn Parser.add_policy(edit self, edit layers: List<Layer>) {
+  at = @tokens.offset()
+  if @built_in_policy() is some(policy) {
+    return layers.push(Layer { policy, line: @tokens.line_at(at) })
   }
+
+  name = @tokens.name("a policy")
+  layers.extend(
+    @named_policies.get(name.text)
+      else fail @tokens.error(name.at, "there's no policy named `{name.text}` above this point")
+  )
 }
 
 fn Parser.named_policy(edit self) {
@@ -163,7 +160,17 @@ fn Parser.named_policy(edit self) {
   }
 
   @tokens.symbol("=")
-  layers = @layers()
+  var layers = List<Layer>()
+  loop {
+    @add_policy(edit layers)
+    if layers.size > max_named_layers {
+      limit = "the limit of {max_named_layers} policies"
+      fail @tokens.error(name.at, "policy `{name.text}` stands for more than {limit}")
+    }
+
+    if not @tokens.eat_symbol("|") { break }
+  }
+
   @named_policies[name.text] = layers
 }
 

@@ -112,6 +112,12 @@ test "a named policy stands for its layers, which keep their own lines" {
   expect problem("policy retry = timeout 1s") == "1:8: there's already a policy named `retry`"
 }
 
+test "named policies that each double the last are refused at the first that's too large" {
+  var text = "policy p0 = timeout 1s\n"
+  for id in 1..=30 { text += "policy p{id} = p{id - 1} | p{id - 1}\n" }
+  expect problem(text) == "8:8: policy `p7` stands for more than the limit of 100 policies"
+}
+
 // Each of these is a policy of its own, or else names one of those above.
 fn draw_policies(edit rng: Rng, sizes: [Int]) -> (Text, Int) {
   var names = List<Text>(), size = 0
