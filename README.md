@@ -67,7 +67,9 @@ There are four more to try:
 | `-d`, `--depth N` | Draw only N levels of the tree. The totals still cover all of it. |
 | `--max-calls N` | Stop with an error if a scenario makes more than N calls, counting blocked ones. The default is 2,000,000, and N may be higher or lower. |
 
-If a scenario passes that limit, the reports before it are still printed, and later scenarios aren't run. A million calls take about 3 seconds and 1.2 GB of memory, or more if they're wrapped in several policies.
+If a scenario passes that limit, the reports before it are still printed, and later scenarios aren't run.
+
+`--max-calls` counts only calls, so it doesn't bound memory. A million calls of one step each take about 3 seconds and 1.2 GB. Steps add to that, and so do policies: with 30 `work` steps each, a million calls take 5.5 GB.
 
 It exits with 0 after a report, even if the requests in it failed. 1 means a mistake in the file or a scenario that's too large, 2 a wrong option or a file that can't be read, and 3 that output was lost. A closed pipe, as with `| head`, ends it quietly with 141.
 
