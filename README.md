@@ -163,11 +163,11 @@ It's only tested that a run finishes, that it has the calls and the policies tha
 **Proved of each part by itself.** It's only tested that the simulation gives these parts the right numbers, tells them what happens at the right time, and obeys them.
 - **Breakers.** A breaker opens on its declared failures in a row, and admits nothing during its cooldown. Then it admits no more than its declared trials, until one fails or all have passed. It blocks nothing else, ignores the results of calls from before its last change, and reports each change rightly. It admits all that it wraps as one call, so the retries and backups inside it are sent even while it's open.
 - **Retries and backups.** One is allowed exactly when it's within its count and can start in time. It's due after exactly its delay or its backoff, doubled if that's declared. If that time is too large to count, it's an error.
-- **Workers.** A call only gets a worker if fewer are busy than the number that the service was last given. It waits only if every worker is busy, and is rejected only if the queue is full too. No more calls wait than the queue allows.
+- **Workers.** A call only gets a worker if fewer are busy than the number that the service was last given. It waits only if every worker is busy, and is rejected only if the queue is full too. If every worker is busy and the service is down, it's answered `down`, and neither waits nor is rejected. No more calls wait than the queue allows.
 - **Queues.** A freed worker goes to the oldest waiting call that isn't expiring, or the newest if that's declared. It goes to no call only if there's none, or if it's one worker too many after a scaling down.
 - **Scaling.** It takes no worker from a call, and leaves the queue's limit and order alone. New workers go to waiting calls in the same order as freed ones, until either runs out, provided that no call joined the queue twice. Scaling to the number that was last given changes nothing.
 
-**Proved of the totals:** each call and its work is counted once, overall and across the services, and each extra call once across the policies. Finding the calls in the record, and working out each one's work, blame and row, is only tested. So are what was wasted, too late or kept running, and the table of queues.
+**Proved of the totals:** each call and its work is counted once, overall and across the services, and each extra call once across the policies. "All was quiet" is the last time at which one of those calls ended or was blocked, or its service answered. Finding the calls in the record, and working out each one's times, work, blame and row, is only tested. So are what was wasted, too late or kept running, and the table of queues.
 
 **Proved of the search for nested breakers:** if a file is refused for a breaker inside itself, then one call names it twice, or a call that names it leads to another that does. The search checks each step between the two as it goes, and would panic if it found none. It's only tested that it misses no such breaker, and that the message has the right lines.
 
@@ -178,6 +178,8 @@ It's only tested that a run finishes, that it has the calls and the policies tha
 - The model takes some things from the run. One is which of two concurrent calls went first at the same instant. Another is the order when a call is handed a worker at the instant of a timeout or a backup above it. It also takes the breakers' verdicts and each call's turn for a worker, but then checks those against a plain breaker or queue of its own.
 - The order within an instant is tested apart from the model. Each of its rules has an example, and parallel calls in random files have to keep their written order. Adding or removing idle policies has to leave a report the same, but for deadlines.
 - The calls that are working and waiting are counted against each service's limits. Workers that are never all busy have to change nothing but the table of queues.
+- In random files, no call that reaches a service while it's down may succeed, and no row of the printed tree may end after "All was quiet". A run has to finish just if its calls are within the limit.
+- Random files have to give the same plan, or the same mistake, with each line ending and with a mixture.
 - Taking out a `scale` line has to change nothing before its time. Adding one for the number that a service was last given has to change nothing at all, and one at 0ms has to do the same as declaring its number.
-- Plain searches check which files are refused for their breakers, which rows add their call's line, and which faults a call meets.
-- The parser, the options and the printed report are tested on examples. Speed is tested on files that repeat each part of the language 200,000 times, and on queues of 200,000 calls.
+- Plain searches check which files are refused for their breakers or the size of a named policy, which rows add their call's line, and which faults a call meets.
+- The parser, the options and the printed report are tested on examples. Speed is tested on files that repeat each part of the language 200,000 times, and on queues of 200,000 calls. The default limit is tested at 2,000,000 calls and at one more.
