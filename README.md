@@ -114,6 +114,8 @@ A named policy may stand for at most 100 policies, counting all that the named o
 | `backup N after D` | While it's still waiting, sends another copy every D, up to N of them. The first success wins. It fails as soon as all that it has sent have failed. |
 | `breaker NAME` | Opens after `failures` in a row, and blocks every call for its `cooldown`. Then it lets in `trials` calls. It closes if they all succeed, and one failure starts a new cooldown. All the calls that name a breaker share it. |
 
+A breaker decides once about all that it wraps. So in `retry 3 | breaker b`, a call that was let in keeps retrying after `b` opens, and one trial call may be four attempts. In `breaker b | retry 3`, every attempt has to get past `b`.
+
 A breaker can't wrap itself, since it would block its own trial. A file is refused if a call that names a breaker can lead to another call that names the same one, directly or through other services, or if one call names it twice. Declare a second breaker instead. A request counts as a call, and a named policy as all that it stands for. It makes no difference which scenario is run. Calls of which neither leads to the other can share a breaker, and different breakers can nest.
 
 Nothing is ever canceled. A service looks at its deadline when a call arrives and between steps, and stops waiting for others when it passes, but `work` or a scripted delay that has begun runs to its end. A service that `ignores deadlines` passes its deadline on, and obeys only its own timeouts.
