@@ -1,11 +1,11 @@
 // Whole runs of random files, against the model and against the rules in NOTES.md.
-import ./model { Model, Visit, no_limit }
+import ./testing/model { Model, Visit, no_limit }
 import ./parser
-import ./plain_breaker { Passage }
+import ./testing/plain_breaker { Passage }
 import ./plan { Plan }
-import ./random_plans
+import ./testing/random_plans
 import ./spans { Outcome }
-import ./ties { Instant }
+import ./testing/ties { Instant }
 
 // All that the report knows of one attempt.
 data Row {

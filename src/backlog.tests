@@ -1,6 +1,6 @@
-import ./model { Model }
+import ./testing/model { Model }
 import ./parser
-import ./random_plans
+import ./testing/random_plans
 import ./simulation
 
 test "each queue's figures match the model's" (seed: u32) {

@@ -1,5 +1,5 @@
 import random { Rng }
-import ./random_plans
+import ./testing/random_plans
 
 fn problem(text: Str) -> Text {
   _ = parse(text) catch e { return "{e.line}:{e.column}: {e.message}" }

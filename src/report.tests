@@ -3,7 +3,7 @@ import random
 import ./parser
 import ./plan { Layer, Scaling, Site }
 import ./policies { Backup, Policy, Retry }
-import ./random_plans
+import ./testing/random_plans
 import ./workers { Capacity }
 
 fn report_on(text: Str) -> Text {

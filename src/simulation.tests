@@ -1,8 +1,8 @@
 import ./parser
 import ./plan { Scaling }
-import ./random_plans
+import ./testing/random_plans
 import ./spans { Ending, Span }
-import ./ties { Instant }
+import ./testing/ties { Instant }
 import ./workers { Capacity }
 
 // Runs `script` as a scenario, and describes each span that `name` gives a name to.

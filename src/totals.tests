@@ -1,6 +1,6 @@
-import ./model { Model, Visit }
+import ./testing/model { Model, Visit }
 import ./parser
-import ./random_plans
+import ./testing/random_plans
 import ./simulation
 
 fn load_of(visits: [Visit]) -> Load {

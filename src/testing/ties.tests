@@ -1,6 +1,6 @@
 // The model has no events, so it asks a run which of two concurrent calls went first at the same
 // instant. It takes no time and no outcome from here. That order has tests of its own.
-import ./spans { Span }
+import ../spans { Span }
 
 // A time, and a place among all that happened then.
 pub data Instant { at: Int, order: Int = 0 }

@@ -5,9 +5,9 @@
 // It does the same with each call's turn for a worker, and plain queues.
 import ./plain_breaker { History, Passage }
 import ./plain_queue { Replay, Stay, Turn }
-import ./plan { Fault, Plan, Scenario, Site }
-import ./simulation { Run, Verdict }
-import ./spans { Outcome }
+import ../plan { Fault, Plan, Scenario, Site }
+import ../simulation { Run, Verdict }
+import ../spans { Outcome }
 import ./ties { Instant, Ties, call_name, extra_name, request_name }
 
 pub const no_limit = 1_000_000_000

@@ -1,9 +1,9 @@
 // A plain model of a service's workers and queue, written from the rules. It keeps two lists, and
 // searches them.
-import ./plan { Scaling }
-import ./spans { Outcome }
+import ../plan { Scaling }
+import ../spans { Outcome }
 import ./ties { Instant }
-import ./workers { Capacity }
+import ../workers { Capacity }
 
 // A call that arrived in time. Its answer only counts if it has a worker, and its expiry only if
 // it's still waiting.

@@ -1,7 +1,7 @@
 // A plain model of a breaker, written from README.md. It keeps no counts, and works everything out
 // from the calls that it has let in since it last changed.
-import ./breaker { Change, Limits }
-import ./simulation { Verdict }
+import ../breaker { Change, Limits }
+import ../simulation { Verdict }
 import ./ties { Instant }
 
 // A call that came to the breaker. Its outcome only counts if it's let in.
