@@ -1,9 +1,9 @@
 // Whole runs of random files, against the model and against the rules in NOTES.md.
 import ./testing/model { Model, Visit, no_limit }
-import ./parser
 import ./testing/plain_breaker { Passage }
 import ./plan { Plan }
 import ./testing/random_plans
+import ./testing/runs { play }
 import ./spans { Outcome }
 import ./testing/ties { Instant }
 
@@ -108,10 +108,10 @@ fn Attempt.name(self, caller: Str) -> Text {
 }
 
 fn compare_with_model(text: Str) {
-  plan = parser.parse(text)
-  run = simulation.run(plan, plan.scenarios[0])
-  audit = Audit(run)
-  model = Model(plan, plan.scenarios[0], run)
+  played = play(text)
+  plan = played.plan
+  audit = played.audit()
+  model = Model(played)
   requests = model.requests()
   expect audit.requests.map(one => (Int(one.sent_at), Int(one.ending.at), one.ending.outcome))
     == requests.map(((sent_at, answer)) => (sent_at, answer.ended.at, answer.outcome))
@@ -124,7 +124,7 @@ fn compare_with_model(text: Str) {
   for id, attempt in audit.attempts { expect actual_row(plan, attempt) == expected[names[id]] }
 
   for breaker in 0..plan.breakers.size {
-    changes = run.changes.filter(one => one.breaker == breaker)
+    changes = played.run.changes.filter(one => one.breaker == breaker)
     expect changes.map(one => (Int(one.at), one.change))
       == model.checked_history(breaker, visits).changes
         .map(((instant, change)) => (instant.at, change))
@@ -184,8 +184,9 @@ test "a run in which an answer waits for a later timeout to free its worker matc
 }
 
 test "each call has one answer and keeps to its time, whatever the policies" (seed: u32) {
-  plan = parser.parse(random_plans.write(seed, has_breakers: true))
-  audit = Audit(simulation.run(plan, plan.scenarios[0]))
+  played = play(random_plans.write(seed, has_breakers: true))
+  plan = played.plan
+  audit = played.audit()
   audit.expect_one_answer_each()
   for caller in audit.attempts {
     heeds_deadline = plan.services[plan.calls[caller.call].callee].heeds_deadline
@@ -205,11 +206,11 @@ test "a call that reaches a service while it's down never succeeds, waits or is 
   seed: u32,
 ) {
   for text in random_plans.write_all(seed) {
-    plan = parser.parse(text)
-    outages = plan.scenarios[0].faults.filter(fault => fault.effect is :down)
-    for attempt in Audit(simulation.run(plan, plan.scenarios[0])).attempts {
+    played = play(text)
+    outages = played.scenario().faults.filter(fault => fault.effect is :down)
+    for attempt in played.audit().attempts {
       is_in_outage = outages.any(outage => {
-        outage.service == plan.calls[attempt.call].callee
+        outage.service == played.plan.calls[attempt.call].callee
           and outage.from <= attempt.sent_at < (outage.until else no_limit)
       })
 
@@ -235,10 +236,9 @@ fn passages_through(plan: Plan, spans: [Span], breaker: Size) -> List<Passage> {
 
 // When a breaker should be open is worked out from how the calls through it ended.
 fn expect_only_trials(text: Str) {
-  plan = parser.parse(text)
-  run = simulation.run(plan, plan.scenarios[0])
-  for id, breaker in plan.breakers {
-    passages = passages_through(plan, run.spans.all, id)
+  played = play(text)
+  for id, breaker in played.plan.breakers {
+    passages = passages_through(played.plan, played.spans(), id)
     changes = plain_breaker.replay(breaker.limits, passages).changes
     for index, (opened, change) in changes {
       if change is :closed { continue }
@@ -282,8 +282,9 @@ fn expect_written_order(attempts: [Attempt]) {
 
 test "the calls of a parallel step are sent, and time out, as they're written" (seed: u32) {
   for text in random_plans.write_all(seed) {
-    plan = parser.parse(text)
-    audit = Audit(simulation.run(plan, plan.scenarios[0]))
+    played = play(text)
+    plan = played.plan
+    audit = played.audit()
     for caller in audit.attempts {
       attempts = caller.children.map(id => audit.attempts[id])
       for step in plan.services[plan.calls[caller.call].callee].steps {
@@ -304,12 +305,12 @@ fn Audit.expect_ahead(self, first: Size, second: Size) {
 test "of two parallel calls that do just the same, the first stays ahead at every level" (
   seed: u32,
 ) {
-  plan = parser.parse("""
+  audit = play("""
     service twins \{ parallel \{ call s0 | timeout 1h  call s0 } }
     scenario in_step \{ request twins  down s3 until 20ms }
     {random_plans.write(seed, has_breakers: false)}
     """)
-  audit = Audit(simulation.run(plan, plan.scenarios[0]))
+    .audit()
   twins = audit.attempts[0].children.sorted_by(id => audit.attempts[id].call)
   audit.expect_ahead(twins[0], twins[1])
 }

@@ -1,13 +1,12 @@
 import ./testing/model { Model }
-import ./parser
 import ./testing/random_plans
-import ./simulation
+import ./testing/runs { play }
 
 test "each queue's figures match the model's" (seed: u32) {
   for text in random_plans.write_all(seed) {
-    plan = parser.parse(text)
-    run = simulation.run(plan, plan.scenarios[0])
-    model = Model(plan, plan.scenarios[0], run)
+    played = play(text)
+    plan = played.plan
+    model = Model(played)
     sent = model.requests().flat_map(((_, answer)) => answer.visits).filter(one => one.was_sent())
 
     var expected = Map<Size, Backlog>()
@@ -24,6 +23,6 @@ test "each queue's figures match the model's" (seed: u32) {
       }
     }
 
-    expect by_service(plan, Audit(run)) == expected
+    expect by_service(plan, played.audit()) == expected
   }
 }

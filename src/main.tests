@@ -349,15 +349,15 @@ const breaker_example: [u8] = embed "../examples/breaker.calls"
 const legacy_example: [u8] = embed "../examples/legacy.calls"
 const overload_example: [u8] = embed "../examples/overload.calls"
 
-fn report_on(example: [u8]) -> Text { run_command("", input: example.utf8_lossy()).stdout }
+fn output_for(example: [u8]) -> Text { run_command("", input: example.utf8_lossy()).stdout }
 
 fn call_counts(example: [u8]) -> Text {
-  report_on(example).lines().filter(line => line.contains(" became ")).join("\n")
+  output_for(example).lines().filter(line => line.contains(" became ")).join("\n")
 }
 
 test "the examples show what they say they do" with scenarios {
   with_tool(() => {
-    expect report_on(checkout_example) == checkout_report.utf8_lossy()
+    expect output_for(checkout_example) == checkout_report.utf8_lossy()
 
     // On the slow day: 2 checkouts, 8 carts, 8 pricings, 8 * 4 stocks, and 32 * 4 * 2 queries.
     expect call_counts(marketplace_example) == """

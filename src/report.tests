@@ -4,13 +4,8 @@ import ./parser
 import ./plan { Layer, Scaling, Site }
 import ./policies { Backup, Policy, Retry }
 import ./testing/random_plans
+import ./testing/runs { Played, report_on, report_on_plan }
 import ./workers { Capacity }
-
-fn report_on(text: Str) -> Text {
-  plan = parser.parse(text)
-  settings = Settings { has_tree: true, max_depth: none, max_calls: simulation.default_max_calls }
-  plan.scenarios.map(scenario => evaluate(plan, scenario, settings)).join("\n").trim_end()
-}
 
 test "the first parallel call takes the trial, though it has a timeout as well" {
   text = """
@@ -877,7 +872,7 @@ fn with_idle_policies(take plan: Plan, seed: u32) -> Plan {
 
 // Removes each retry and backup that sent nothing, however nearly it did.
 fn without_idle_policies(take plan: Plan) -> Plan {
-  attempts = Audit(simulation.run(plan, plan.scenarios[0])).attempts
+  attempts = Played(plan).audit().attempts
   used = Set.of(attempts.flat_map(attempt => attempt.marks.map(mark => mark.site)))
   for call in 0..plan.calls.size {
     edit layers = plan.calls[call].layers
@@ -892,10 +887,11 @@ fn without_idle_policies(take plan: Plan) -> Plan {
 }
 
 fn report_without_deadlines(plan: Plan) -> Text {
-  run = simulation.run(plan, plan.scenarios[0])
-  var audit = Audit(run)
+  played = Played(plan)
+  var audit = played.audit()
   for edit attempt in audit.attempts { attempt.deadline = none }
-  tree.draw(plan, audit) + summary.sections(plan, plan.scenarios[0], audit, run.changes).join("\n")
+  sections = summary.sections(plan, played.scenario(), audit, played.run.changes)
+  tree.draw(plan, audit) + sections.join("\n")
 }
 
 test "adding or removing idle policies changes nothing in a report but its deadlines" (seed: u32) {
@@ -905,14 +901,6 @@ test "adding or removing idle policies changes nothing in a report but its deadl
     expect report_without_deadlines(with_idle_policies(plan, seed)) == expected
     expect report_without_deadlines(without_idle_policies(plan)) == expected
   }
-}
-
-fn first_report(plan: Plan) -> Text {
-  evaluate(plan, plan.scenarios[0], Settings {
-    has_tree: true,
-    max_depth: none,
-    max_calls: simulation.default_max_calls,
-  })
 }
 
 fn printed_time(word: Str) -> Int? { (try word.strip_suffix("ms")).replace(",", "").to_int() }
@@ -935,12 +923,12 @@ test "workers that are never all busy add a table to a report, and change nothin
 ) {
   for text in random_plans.write_all(seed) {
     var plan = parser.parse(text)
-    expected = first_report(plan)
+    expected = report_on_plan(plan)
     for edit service in plan.services {
       service.capacity = service.capacity else Capacity { workers: 1_000_000, queue: 0 }
     }
 
-    expect without_queue_table(first_report(plan)) == without_queue_table(expected)
+    expect without_queue_table(report_on_plan(plan)) == without_queue_table(expected)
   }
 }
 
@@ -969,20 +957,20 @@ fn with_idle_scalings(take plan: Plan, seed: u32) -> Plan {
 test "scaling a service to the number that it was last given changes nothing" (seed: u32) {
   for text in random_plans.write_all(seed) {
     plan = parser.parse(text)
-    expect first_report(with_idle_scalings(plan, seed)) == first_report(plan)
+    expect report_on_plan(with_idle_scalings(plan, seed)) == report_on_plan(plan)
   }
 }
 
 test "scaling a service at 0ms is the same as declaring that number" (seed: u32) {
   for text in random_plans.write_all(seed) {
     var plan = parser.parse(text)
-    expected = first_report(plan)
+    expected = report_on_plan(plan)
     for scaling in plan.scenarios[0].scalings.filter(one => one.at == 0) {
       edit capacity = plan.services[scaling.service].capacity else panic("it has no workers")
       capacity.workers = scaling.workers
     }
 
     plan.scenarios[0].scalings.retain(one => one.at > 0)
-    expect first_report(plan) == expected
+    expect report_on_plan(plan) == expected
   }
 }

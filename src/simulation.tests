@@ -1,33 +1,9 @@
-import ./parser
 import ./plan { Scaling }
 import ./testing/random_plans
 import ./spans { Ending, Span }
+import ./testing/runs { Played, endings, play, requests, served, waits }
 import ./testing/ties { Instant }
 import ./workers { Capacity }
-
-// Runs `script` as a scenario, and describes each span that `name` gives a name to.
-fn describe(services: Str, script: Str, name: fn(Plan, Task) -> Text?) -> List<Text> {
-  plan = parser.parse("{services} scenario test \{ {script} }")
-  run(plan, plan.scenarios[0]).spans.all.filter_map(span => {
-    "{try name(plan, span.task)} {span.started_at}-{span.end().at} {span.end().outcome.label}"
-  })
-}
-
-// What each client saw.
-fn requests(services: Str, script: Str) -> List<Text> {
-  describe(services, script, (plan, task) => {
-    :request(call) = task else return none
-    plan.callee_name(call)
-  })
-}
-
-// What each service did, whether or not its caller was still waiting.
-fn served(services: Str, script: Str) -> List<Text> {
-  describe(services, script, (plan, task) => {
-    :serve(service) = task else return none
-    plan.services[service].name
-  })
-}
 
 const shop = `service web { work 5ms call db work 1ms } service db { work 10ms }`
 
@@ -164,8 +140,8 @@ test "a breaker inside a retry sees each attempt, and one outside sees one outco
 // The model takes the order within an instant from the run, so it can't check this.
 test "a new request arrives after all else at its instant" (seed: u32) {
   for text in random_plans.write_all(seed) {
-    plan = parser.parse(text)
-    all = run(plan, plan.scenarios[0]).spans.all
+    played = play(text)
+    all = played.spans()
 
     // Each opening and ending, with the span of the request that it's part of.
     var roots = List<Int>(), events = List<(Instant, Int)>()
@@ -185,27 +161,14 @@ test "a new request arrives after all else at its instant" (seed: u32) {
 
 test "a run finishes just if its calls, sent or blocked, are within the limit" (seed: u32) {
   for text in random_plans.write_all(seed) {
-    plan = parser.parse(text)
-    whole = run(plan, plan.scenarios[0])
-    calls = whole.spans.all.count(span => span.task is :serve(_))
-      + whole.verdicts.count((_, verdict) => verdict is :blocked)
-    expect run(plan, plan.scenarios[0], calls).spans.all == whole.spans.all
+    whole = play(text)
+    calls = whole.spans().count(span => span.task is :serve(_))
+      + whole.run.verdicts.count((_, verdict) => verdict is :blocked)
+    expect run(whole.plan, whole.scenario(), calls).spans.all == whole.spans()
 
     limit = calls - 1
-    expect run(plan, plan.scenarios[0], limit) fails TooManyCalls { limit }
+    expect run(whole.plan, whole.scenario(), limit) fails TooManyCalls { limit }
   }
-}
-
-// Describes each attempt, in the order that they ended.
-fn endings(services: Str, script: Str) -> Text {
-  plan = parser.parse("{services} scenario test \{ {script} }")
-  spans = run(plan, plan.scenarios[0]).spans.all.sorted_by(span => span.end().order)
-  spans
-    .filter_map(span => {
-      :attempt(call) = span.task else return none
-      "{plan.callee_name(call)} {span.started_at}-{span.end().at} {span.end().outcome.label}"
-    })
-    .join(", ")
 }
 
 // `a` and `b` each have some steps, and are called in parallel with some policies.
@@ -265,14 +228,6 @@ test "retries at the instant of their first try take turns, whichever failed soo
   services = pair("call a | retry 2  call b | retry 2", a: "call cache")
   expect served(services, "request web  down cache  down b").map(line => line.cut(' ').0).join(" ")
     == "web a b cache a cache b a cache b"
-}
-
-// When each call to a service with workers arrived, and how its wait for one ended.
-fn waits(services: Str, script: Str) -> List<Text> {
-  describe(services, script, (plan, task) => {
-    :wait(service) = task else return none
-    plan.services[service].name
-  })
 }
 
 const one_worker = `service db workers 1 { work 10ms } `
@@ -484,11 +439,11 @@ fn instant_of(ending: Ending) -> Instant { Instant { at: ending.at, order: endin
 
 test "no service has too many calls working or waiting, or a free worker and a queue" (seed: u32) {
   for text in random_plans.write_all(seed) {
-    plan = parser.parse(text)
-    all = run(plan, plan.scenarios[0]).spans.all
-    for id, service in plan.services {
-      scalings = plan.scenarios[0].scalings.filter(scaling => scaling.service == id)
-      if service.capacity is some(capacity) { expect_within_capacity(all, id, capacity, scalings) }
+    played = play(text)
+    for id, service in played.plan.services {
+      capacity = service.capacity else continue
+      scalings = played.scenario().scalings.filter(scaling => scaling.service == id)
+      expect_within_capacity(played.spans(), id, capacity, scalings)
     }
   }
 }
@@ -506,12 +461,11 @@ fn Run.before(self, time: Millis) -> (List<Span>, List<Verdict?>, List<BreakerCh
 
 test "a scaling changes nothing that happened before its time" (seed: u32) {
   for text in random_plans.write_all(seed) {
-    plan = parser.parse(text)
-    scaled = run(plan, plan.scenarios[0])
-    for index, scaling in plan.scenarios[0].scalings {
-      var without = copy plan.scenarios[0]
-      without.scalings.remove(index)
-      expect run(plan, without).before(scaling.at) == scaled.before(scaling.at)
+    scaled = play(text)
+    for index, scaling in scaled.scenario().scalings {
+      var without = copy scaled.plan
+      without.scenarios[0].scalings.remove(index)
+      expect Played(without).run.before(scaling.at) == scaled.run.before(scaling.at)
     }
   }
 }

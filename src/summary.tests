@@ -1,12 +1,10 @@
 import random { Rng }
-import ./parser
 import ./plan { Site }
-import ./simulation
+import ./testing/runs { play }
 
 fn summarized(text: Str) -> Text {
-  plan = parser.parse(text)
-  run = simulation.run(plan, plan.scenarios[0])
-  sections(plan, plan.scenarios[0], Audit(run), run.changes).join("\n").trim_end()
+  played = play(text)
+  sections(played.plan, played.scenario(), played.audit(), played.run.changes).join("\n").trim_end()
 }
 
 // web is called 3 times, and db 3 * 4 times. Each call to db works for 100ms, and is awaited
@@ -140,7 +138,7 @@ fn plain_heading(plan: Plan, site: Site) -> List<Text> {
 
 test "a row adds its call's line just when another call's row would look the same" (seed: u32) {
   var rng = random.new(seed)
-  plan = parser.parse("""
+  played = play("""
     policy p = retry 1  policy q = retry 1 backoff 1ms  policy r = retry 2
     policy s = retry 1
     service db \{} service cache \{}
@@ -148,7 +146,8 @@ test "a row adds its call's line just when another call's row would look the sam
     service api \{ parallel \{ {draw_calls(edit rng, "call", ["db"])} } }
     scenario s \{ {draw_calls(edit rng, "request", ["web", "api", "db"])} down db  down cache }
     """)
-  totals = Totals(plan, Audit(simulation.run(plan, plan.scenarios[0])))
+  plan = played.plan
+  totals = Totals(plan, played.audit())
   sites = totals.by_policy.keys()
   expected = sites.map(site => {
     var heading = plain_heading(plan, site)

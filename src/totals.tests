@@ -1,7 +1,6 @@
 import ./testing/model { Model, Visit }
-import ./parser
 import ./testing/random_plans
-import ./simulation
+import ./testing/runs { play }
 
 fn load_of(visits: [Visit]) -> Load {
   Load {
@@ -30,15 +29,14 @@ fn expected_totals(plan: Plan, sent: [Visit]) -> Totals {
 
 // Returns a file's totals, once they've been compared with the model's.
 fn checked_totals(text: Str) -> Totals {
-  plan = parser.parse(text)
-  run = simulation.run(plan, plan.scenarios[0])
-  requests = Model(plan, plan.scenarios[0], run).requests()
+  played = play(text)
+  requests = Model(played).requests()
   visits = requests.flat_map(((_, answer)) => answer.visits)
   sent = visits.filter(visit => visit.was_sent())
 
-  totals = Totals(plan, Audit(run))
+  totals = Totals(played.plan, played.audit())
   expect totals == Totals {
-    ..expected_totals(plan, sent),
+    ..expected_totals(played.plan, sent),
     blocked: visits.size - sent.size,
     quiet_at: visits.map(visit => max(visit.until, visit.ended.at)).max() else 0,
   }
@@ -65,8 +63,6 @@ test "a call that's sent after a caller gave up kept running, even if it took no
 }
 
 test "a total that would overflow is a failure, though each time fits" {
-  plan =
-    parser.parse(`service a { work 5000000000000000000ms } scenario s { request a  request a }`)
-  audit = Audit(simulation.run(plan, plan.scenarios[0]))
-  expect Totals(plan, audit) fails millis.Overflow {}
+  played = play(`service a { work 5000000000000000000ms } scenario s { request a  request a }`)
+  expect Totals(played.plan, played.audit()) fails millis.Overflow {}
 }

@@ -1,9 +1,8 @@
-import ./parser
-import ./simulation
+import ./testing/runs { play_script }
 
 fn drawn(services: Str, script: Str, max_depth: Count? = none) -> Text {
-  plan = parser.parse("{services} scenario test \{ {script} }")
-  draw(plan, Audit(simulation.run(plan, plan.scenarios[0])), max_depth).trim_end()
+  played = play_script(services, script)
+  draw(played.plan, played.audit(), max_depth).trim_end()
 }
 
 test "each call is drawn under its caller" {

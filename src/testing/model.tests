@@ -6,7 +6,8 @@
 import ./plain_breaker { History, Passage }
 import ./plain_queue { Replay, Stay, Turn }
 import ../plan { Fault, Plan, Scenario, Site }
-import ../simulation { Run, Verdict }
+import ./runs { Played }
+import ../simulation { Verdict }
 import ../spans { Outcome }
 import ./ties { Instant, Ties, call_name, extra_name, request_name }
 
@@ -48,7 +49,8 @@ pub type Model {
 // What's handed down to a call.
 type Context { name: Text, deadline: Int = no_limit, patience: Int = no_limit, blame: Site? = none }
 
-pub fn Model.new(plan: Plan, scenario: Scenario, run: Run) -> Model {
+pub fn Model.new(played: Played) -> Model {
+  run = played.run
   var supposed = Map<(Text, Int), Verdict>(), supposed_turns = Map<Text, Turn>()
   for id, name in ties.names(run.spans.all) {
     span = run.spans.all[id]
@@ -61,7 +63,13 @@ pub fn Model.new(plan: Plan, scenario: Scenario, run: Run) -> Model {
     }
   }
 
-  Model { plan, scenario, ties: Ties(run.spans.all), supposed, supposed_turns }
+  Model {
+    plan: played.plan,
+    scenario: played.scenario(),
+    ties: Ties(run.spans.all),
+    supposed,
+    supposed_turns,
+  }
 }
 
 // Returns what a plain breaker makes of those visits, and expects that to be what was supposed.
