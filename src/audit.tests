@@ -1,5 +1,5 @@
 // Whole runs of random files, against the model and against the rules in NOTES.md.
-import ./testing/model { Model, Visit, no_limit }
+import ./testing/model { Model, Prediction, Visit, no_limit }
 import ./testing/plain_breaker { Passage }
 import ./plan { Plan }
 import ./testing/random_plans
@@ -112,11 +112,10 @@ fn compare_with_model(text: Str) {
   plan = played.plan
   audit = played.audit()
   model = Model(played)
-  requests = model.requests()
+  Prediction { requests, visits } = model.predict()
   expect audit.requests.map(one => (Int(one.sent_at), Int(one.ending.at), one.ending.outcome))
-    == requests.map(((sent_at, answer)) => (sent_at, answer.ended.at, answer.outcome))
+    == requests
 
-  visits = requests.flat_map(((_, answer)) => answer.visits)
   names = audit.names()
   expect names.sorted() == visits.map(visit => visit.name).sorted()
 
@@ -227,8 +226,8 @@ fn passages_through(plan: Plan, spans: [Span], breaker: Size) -> List<Passage> {
   for id, asked in ties.openings(spans) {
     :policy(site) = spans[spans[id].parent else continue].task else continue
     if plan.layer(site).policy != :breaker(breaker) { continue }
-    Ending { at, outcome, order } = spans[id].end()
-    passages.push(Passage { asked, answered: Instant { at, order }, is_ok: outcome is :ok })
+    is_ok = spans[id].end().outcome is :ok
+    passages.push(Passage { asked, answered: ties.end_of(spans[id]), is_ok })
   }
 
   passages

@@ -7,7 +7,7 @@ test "each queue's figures match the model's" (seed: u32) {
     played = play(text)
     plan = played.plan
     model = Model(played)
-    sent = model.requests().flat_map(((_, answer)) => answer.visits).filter(one => one.was_sent())
+    sent = model.predict().sent()
 
     var expected = Map<Size, Backlog>()
     for service, visits in sent.group_by(visit => plan.calls[visit.call].callee) {

@@ -1,6 +1,6 @@
 import ./plan { Scaling }
 import ./testing/random_plans
-import ./spans { Ending, Span }
+import ./spans { Span }
 import ./testing/runs { Played, endings, play, requests, served, waits }
 import ./testing/ties { Instant }
 import ./workers { Capacity }
@@ -148,7 +148,7 @@ test "a new request arrives after all else at its instant" (seed: u32) {
     for id, opened in ties.openings(all) {
       roots.push(if all[id].parent is some(parent) { roots[parent] } else { id })
       events.push((opened, roots[id]))
-      events.push((Instant { at: all[id].end().at, order: all[id].end().order }, roots[id]))
+      events.push((ties.end_of(all[id]), roots[id]))
     }
 
     var newest = 0
@@ -414,7 +414,7 @@ fn expect_within_capacity(all: [Span], service: Size, capacity: Capacity, scalin
     wait = all[id]
     if wait.task != :wait(service) or wait.end().outcome is :rejected | :down { continue }
     serve = all[wait.parent else panic("a wait is part of no call")]
-    (left, answered) = (instant_of(wait.end()), instant_of(serve.end()))
+    (left, answered) = (ties.end_of(wait), ties.end_of(serve))
     expect wait.budget.allows_start(left.at) == (wait.end().outcome is :ok)
     changes.extend([(opened, 0, 1), (left, 0, -1)])
     if wait.end().outcome is :ok { changes.extend([(left, 1, 0), (answered, -1, 0)]) }
@@ -434,8 +434,6 @@ fn expect_within_capacity(all: [Span], service: Size, capacity: Capacity, scalin
     expect waiting == 0 or working >= workers
   }
 }
-
-fn instant_of(ending: Ending) -> Instant { Instant { at: ending.at, order: ending.order } }
 
 test "no service has too many calls working or waiting, or a free worker and a queue" (seed: u32) {
   for text in random_plans.write_all(seed) {

@@ -30,9 +30,8 @@ fn expected_totals(plan: Plan, sent: [Visit]) -> Totals {
 // Returns a file's totals, once they've been compared with the model's.
 fn checked_totals(text: Str) -> Totals {
   played = play(text)
-  requests = Model(played).requests()
-  visits = requests.flat_map(((_, answer)) => answer.visits)
-  sent = visits.filter(visit => visit.was_sent())
+  prediction = Model(played).predict()
+  (visits, sent) = (prediction.visits, prediction.sent())
 
   totals = Totals(played.plan, played.audit())
   expect totals == Totals {

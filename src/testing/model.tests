@@ -36,7 +36,13 @@ pub data Visit {
 // One time that a breaker was asked.
 pub data Gate { breaker: Size, passage: Passage, supposed: Verdict? }
 
-pub data Answer { ended: Instant, outcome: Outcome, visits: List<Visit> }
+data Answer { ended: Instant, outcome: Outcome, visits: List<Visit> }
+
+// All that should happen in a scenario.
+pub data Prediction {
+  requests: List<(Int, Int, Outcome)> = [],  // when each was sent, and when and how it ended
+  visits: List<Visit> = [],
+}
 
 pub type Model {
   plan: Plan,
@@ -103,9 +109,9 @@ fn Model.stay(self, visit: Visit) -> Stay {
   }
 }
 
-// Returns when each request was sent, and its answer, in the order that they arrive.
-pub fn Model.requests(self) -> List<(Int, Answer)> {
-  var arrivals = List<(Int, Size)>(), answers = List<(Int, Answer)>()
+// Lists the requests in the order that they arrive.
+pub fn Model.predict(self) -> Prediction {
+  var arrivals = List<(Int, Size)>(), prediction = Prediction {}
   for traffic in @scenario.traffic {
     for number in 0..traffic.count {
       arrivals.push((traffic.first_at + number * traffic.interval, traffic.call))
@@ -113,11 +119,16 @@ pub fn Model.requests(self) -> List<(Int, Answer)> {
   }
 
   for index, (at, call) in arrivals.sorted_by(arrival => arrival.0) {
-    answers.push((at, @call(call, at, Context { name: request_name(index) })))
+    answer = @call(call, at, Context { name: request_name(index) })
+    prediction.requests.push((at, answer.ended.at, answer.outcome))
+    prediction.visits.extend(answer.visits)
   }
 
-  answers
+  prediction
 }
+
+// Leaves out the visits that a breaker blocked.
+pub fn Prediction.sent(self) -> List<Visit> { @visits.filter(visit => visit.was_sent()) }
 
 fn Answer.is_ok(self) -> Bool { @outcome is :ok }
 

@@ -6,6 +6,8 @@ import ../spans { Span }
 pub data Instant { at: Int, order: Int = 0 }
 pub Instant is Ordered
 
+pub fn end_of(span: Span) -> Instant { Instant { at: span.end().at, order: span.end().order } }
+
 // These go by the names that the model gives to attempts.
 pub data Ties {
   starts: Map<Text, Int> = Map(),       // when its caller set out to make it
