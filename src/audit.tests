@@ -1,9 +1,9 @@
 // Whole runs of random files, against the model and against the rules in NOTES.md.
 import ./testing/model { Model, Prediction, Visit, no_limit }
-import ./testing/plain_breaker { Passage }
 import ./plan { Plan }
 import ./testing/random_plans
 import ./testing/runs { play }
+import ./rules/outcomes
 import ./spans { Outcome }
 import ./testing/ties { Instant }
 
@@ -107,7 +107,7 @@ fn Attempt.name(self, caller: Str) -> Text {
   name
 }
 
-fn compare_with_model(text: Str) {
+pub fn compare_with_model(text: Str) {
   played = play(text)
   plan = played.plan
   audit = played.audit()
@@ -131,25 +131,7 @@ fn compare_with_model(text: Str) {
 
   for service in 0..plan.services.size { _ = model.checked_queue(service, visits) }
 
-  audit.expect_one_answer_each()
-}
-
-fn Attempt.is_useful(self) -> Bool { @serving?.is_useful else false }
-
-// A request that succeeds uses exactly one answer for each of its calls, and so on down.
-fn Audit.expect_one_answer_each(self) {
-  callers = @requests.map(request => (request.ending.outcome is :ok, request.children))
-    + @attempts.map(attempt => (attempt.is_useful(), attempt.children))
-  for (is_useful, children) in callers {
-    attempts = children.map(id => @attempts[id])
-    for call in Set.of(attempts.map(one => one.call)) {
-      used = attempts.count(one => one.call == call and one.is_useful())
-      expect used == (if is_useful { 1 } else { 0 })
-      expect attempts.count(
-        one => one.call == call and one.ending.outcome is :ok and not one.is_ignored
-      ) <= 1
-    }
-  }
+  outcomes.expect_one_answer_each(audit)
 }
 
 test "a run matches the model" (seed: u32) {
@@ -182,25 +164,6 @@ test "a run in which an answer waits for a later timeout to free its worker matc
     """)
 }
 
-test "each call has one answer and keeps to its time, whatever the policies" (seed: u32) {
-  played = play(random_plans.write(seed, has_breakers: true))
-  plan = played.plan
-  audit = played.audit()
-  audit.expect_one_answer_each()
-  for caller in audit.attempts {
-    heeds_deadline = plan.services[plan.calls[caller.call].callee].heeds_deadline
-    for id in caller.children {
-      attempt = audit.attempts[id]
-      deadline = attempt.deadline else no_limit
-      expect deadline <= (caller.deadline else no_limit)
-      expect caller.sent_at <= attempt.sent_at <= attempt.ending.at
-      if heeds_deadline {
-        expect attempt.sent_at < deadline and attempt.ending.at <= deadline
-      }
-    }
-  }
-}
-
 test "a call that reaches a service while it's down never succeeds, waits or is rejected" (
   seed: u32,
 ) {
@@ -218,53 +181,6 @@ test "a call that reaches a service while it's down never succeeds, waits or is 
       expect attempt.time_queued() == 0 and attempt.children.is_empty()
     }
   }
-}
-
-// Lists all that really got past a breaker, whatever the run says of its verdicts.
-fn passages_through(plan: Plan, spans: [Span], breaker: Size) -> List<Passage> {
-  var passages = List<Passage>()
-  for id, asked in ties.openings(spans) {
-    :policy(site) = spans[spans[id].parent else continue].task else continue
-    if plan.layer(site).policy != :breaker(breaker) { continue }
-    is_ok = spans[id].end().outcome is :ok
-    passages.push(Passage { asked, answered: ties.end_of(spans[id]), is_ok })
-  }
-
-  passages
-}
-
-// When a breaker should be open is worked out from how the calls through it ended.
-fn expect_only_trials(text: Str) {
-  played = play(text)
-  for id, breaker in played.plan.breakers {
-    passages = passages_through(played.plan, played.spans(), id)
-    changes = plain_breaker.replay(breaker.limits, passages).changes
-    for index, (opened, change) in changes {
-      if change is :closed { continue }
-      until = changes.get(index + 1).map(next => next.0) else Instant { at: no_limit }
-      trials = passages.filter(passage => opened < passage.asked < until)
-      expect trials.size <= breaker.limits.trials
-      expect trials.all(trial => trial.asked.at >= opened.at + breaker.limits.cooldown)
-    }
-  }
-}
-
-test "while a breaker is open, nothing gets through it but its trials" (seed: u32) {
-  for text in random_plans.write_all(seed) { expect_only_trials(text) }
-}
-
-// Each trial is sent, fails and is retried at the instant that the breaker opens again.
-const instant_trials = """
-  breaker fuse \{ failures 1 cooldown 10ms trials 2 }
-  policy careful = breaker fuse | retry 3
-  service web \{ parallel \{ call db | careful  call db | careful  call db | careful } }
-  service db \{}
-  scenario s \{ request web times 8 every 5ms  down db until 25ms }
-  """
-
-test "only trials get through a breaker at the instant that it changes" {
-  expect_only_trials(instant_trials)
-  compare_with_model(instant_trials)
 }
 
 // Calls are numbered as they're written, and attempts are listed as they're sent.

@@ -171,58 +171,6 @@ test "parallel calls that time out together do so as written, however many timeo
     """
 }
 
-test "calls side by side share a breaker, inside a different one" {
-  text = """
-    breaker front \{ failures 2 cooldown 100ms trials 1 }
-    breaker back \{ failures 2 cooldown 100ms trials 1 }
-    service checkout \{
-      call stock | breaker back
-      call prices | breaker back
-    }
-    service stock \{ work 10ms }
-    service prices \{ work 10ms }
-    scenario blip \{
-      request checkout times 5 every 60ms | breaker front
-      down stock until 100ms
-    }
-    """
-  expect report_on(text) == """
-    == blip ==
-
-    CALL           SENT  ENDED  DEADLINE  OUTCOME  NOTES
-    request 1       0ms    0ms            failed
-    └─ checkout     0ms    0ms         -  failed
-       └─ stock     0ms    0ms         -  down
-    request 2      60ms   60ms            failed
-    └─ checkout    60ms   60ms         -  failed
-       └─ stock    60ms   60ms         -  down
-    request 3     120ms  120ms            blocked
-    └─ checkout   120ms  120ms         -  blocked  breaker front is open
-    request 4     180ms  200ms            ok
-    └─ checkout   180ms  200ms         -  ok       trial for breaker front
-       ├─ stock   180ms  190ms         -  ok       trial for breaker back
-       └─ prices  190ms  200ms         -  ok
-    request 5     240ms  260ms            ok
-    └─ checkout   240ms  260ms         -  ok
-       ├─ stock   240ms  250ms         -  ok
-       └─ prices  250ms  260ms         -  ok
-
-    BREAKER     AT  CHANGE
-    back      60ms  opened after 2 failures
-    front     60ms  opened after 2 failures
-    back     190ms  closed after 1 good trial
-    front    200ms  closed after 1 good trial
-
-    SERVICE   CALLS  KEPT RUNNING  WORK  WASTED  TOO LATE
-    checkout      4             0   0ms     0ms       0ms
-    stock         4             0  20ms     0ms       0ms
-    prices        2             0  20ms     0ms       0ms
-
-    5 requests (2 ok, 2 failed, 1 blocked) became 10 calls, 0 of them extra. Breakers blocked 1 more.
-    Of 40ms of work, 0ms was wasted.
-    """
-}
-
 test "a call keeps its worker while it waits for another service" {
   text = """
     service checkout workers 2 \{

@@ -2,14 +2,9 @@ import ./plan { Scaling }
 import ./testing/random_plans
 import ./spans { Span }
 import ./testing/runs { Played, endings, play, requests, served, waits }
+import ./testing/samples { fuse, one_place, one_worker, pair, shop }
 import ./testing/ties { Instant }
 import ./workers { Capacity }
-
-const shop = `service web { work 5ms call db work 1ms } service db { work 10ms }`
-
-test "a service takes its steps in order" {
-  expect served(shop, "request web at 100ms") == ["web 100-116 ok", "db 105-115 ok"]
-}
 
 test "requests overlap, and each meets the faults in force when its call arrives" {
   script = "request web times 3 every 10ms  slow db by 100ms until 25ms  slow db by 1s from 15ms"
@@ -26,38 +21,6 @@ test "a service that's both slow and down fails after the delay" {
 
 test "a clock that would overflow is a failure" {
   expect requests(shop, "request web at 9223372036854775800ms") fails millis.Overflow {}
-}
-
-test "a timeout ends the wait, but not the work that has begun" {
-  script = "request web | timeout 100ms  slow db by 1s"
-  expect requests(shop, script) == ["web 0-100 timed out"]
-  expect served(shop, script) == ["web 0-100 timed out", "db 5-1005 timed out"]
-}
-
-test "an answer at the very deadline counts" {
-  expect requests(shop, "request web | timeout 16ms") == ["web 0-16 ok"]
-  expect requests(shop, "request web | timeout 15ms") == ["web 0-15 timed out"]
-}
-
-test "a service that hears of an outage at its very deadline has timed out" {
-  expect served(shop, "request web | timeout 15ms  slow db by 10ms  down db")
-    == ["web 0-15 timed out", "db 5-15 down"]
-}
-
-test "a longer timeout can't stretch an inherited deadline, but a shorter one shortens it" {
-  services = `service web { call db | timeout 50ms } service db { work 1s }`
-  expect served(services, "request web | timeout 20ms")[0] == "web 0-20 timed out"
-  expect served(services, "request web | timeout 80ms")[0] == "web 0-50 failed"
-}
-
-test "a service that ignores its deadline carries on, and still passes it down" {
-  services = `service web ignores deadlines { work 50ms call db } service db { work 1s }`
-  expect served(services, "request web | timeout 20ms") == ["web 0-50 failed", "db 50-50 timed out"]
-}
-
-test "a service that ignores its deadline still keeps to its own timeouts" {
-  services = `service web ignores deadlines { call db | timeout 50ms } service db { work 1s }`
-  expect served(services, "request web | timeout 20ms") == ["web 0-50 failed", "db 0-1000 ok"]
 }
 
 test "a retry stops at its first success, or at its limit" {
@@ -89,13 +52,6 @@ test "a backup overtakes a slow attempt, which runs on unheard" {
   expect served(shop, script) == ["db 0-1010 ok", "db 20-30 ok"]
 }
 
-test "the caller goes on just once when both attempts answer, even at the same instant" {
-  services = `service a { call b | backup 1 after 5ms call c } service b { work 9ms } service c {}`
-  expect served(services, "request a") == ["a 0-9 ok", "b 0-9 ok", "b 5-14 ok", "c 9-9 ok"]
-  expect served(services, "request a  slow b by 5ms until 1ms")
-    == ["a 0-14 ok", "b 0-14 ok", "b 5-14 ok", "c 14-14 ok"]
-}
-
 test "no backup is sent after an answer, after a failure, or at the deadline" {
   expect served(shop, "request db | backup 2 after 10ms") == ["db 0-10 ok"]
   expect served(shop, "request db | backup 2 after 10ms  down db") == ["db 0-0 down"]
@@ -112,29 +68,6 @@ test "parallel calls succeed with the last of them, and fail with the first" {
     `service a { parallel { call b call c } } service b { work 9ms } service c { work 4ms }`
   expect served(services, "request a") == ["a 0-9 ok", "b 0-9 ok", "c 0-4 ok"]
   expect served(services, "request a  down c") == ["a 0-0 failed", "b 0-9 ok", "c 0-0 down"]
-}
-
-const fuse = `breaker fuse { failures 2 cooldown 100ms trials 1 } `
-
-test "a breaker blocks requests through an outage, tries one, and recovers" {
-  script = "request db times 8 every 50ms | breaker fuse  down db until 200ms"
-  expect requests(fuse + shop, script) == [
-    "db 0-0 down", "db 50-50 down", "db 100-100 blocked", "db 150-150 down", "db 200-200 blocked",
-    "db 250-260 ok", "db 300-310 ok", "db 350-360 ok",
-  ]
-}
-
-test "of many requests at once, only one is the trial" {
-  script = """
-    request db times 2 every 0ms | timeout 1ms | breaker fuse
-    request db at 101ms times 50 every 0ms | breaker fuse
-    """
-  expect served(fuse + shop, script) == ["db 0-10 ok", "db 0-10 ok", "db 101-111 ok"]
-}
-
-test "a breaker inside a retry sees each attempt, and one outside sees one outcome" {
-  expect served(fuse + shop, "request db | breaker fuse | retry 9  down db").size == 2
-  expect served(fuse + shop, "request db | retry 9 | breaker fuse  down db").size == 10
 }
 
 // The model takes the order within an instant from the run, so it can't check this.
@@ -169,12 +102,6 @@ test "a run finishes just if its calls, sent or blocked, are within the limit" (
     limit = calls - 1
     expect run(whole.plan, whole.scenario(), limit) fails TooManyCalls { limit }
   }
-}
-
-// `a` and `b` each have some steps, and are called in parallel with some policies.
-fn pair(calls: Str, a: Str = "", b: Str = "") -> Text {
-  "breaker fuse \{ failures 1 cooldown 1s trials 1 } service db \{ work 1s } service cache \{}"
-    + " service web \{ parallel \{ {calls} } } service a \{ {a} } service b \{ {b} }"
 }
 
 test "parallel calls are all sent before any arrives, and calls arrive as they were sent" {
@@ -229,9 +156,6 @@ test "retries at the instant of their first try take turns, whichever failed soo
   expect served(services, "request web  down cache  down b").map(line => line.cut(' ').0).join(" ")
     == "web a b cache a cache b a cache b"
 }
-
-const one_worker = `service db workers 1 { work 10ms } `
-const one_place = `service db workers 1 queue 1 { work 10ms } `
 
 test "a worker is held through delays, work and calls, even after its caller has given up" {
   services = `service web ignores deadlines workers 1 { work 5ms call db } `
