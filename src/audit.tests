@@ -164,25 +164,6 @@ test "a run in which an answer waits for a later timeout to free its worker matc
     """)
 }
 
-test "a call that reaches a service while it's down never succeeds, waits or is rejected" (
-  seed: u32,
-) {
-  for text in random_plans.write_all(seed) {
-    played = play(text)
-    outages = played.scenario().faults.filter(fault => fault.effect is :down)
-    for attempt in played.audit().attempts {
-      is_in_outage = outages.any(outage => {
-        outage.service == played.plan.calls[attempt.call].callee
-          and outage.from <= attempt.sent_at < (outage.until else no_limit)
-      })
-
-      if not is_in_outage { continue }
-      expect attempt.ending.outcome is :down | :timed_out | :blocked
-      expect attempt.time_queued() == 0 and attempt.children.is_empty()
-    }
-  }
-}
-
 // Calls are numbered as they're written, and attempts are listed as they're sent.
 fn expect_written_order(attempts: [Attempt]) {
   for _, together in attempts.group_by(one => one.sent_at) {

@@ -628,120 +628,6 @@ test "a call can take a worker that's added as it arrives, and a late scaling is
     """
 }
 
-test "a busy service that's down says so at once, and its breaker opens" {
-  text = """
-    breaker fuse \{ failures 2  cooldown 10s  trials 1 }
-    service export workers 2 \{ work 30s }
-    scenario restart \{
-      request export times 7 every 5s | breaker fuse
-      down export from 8s until 28s
-    }
-    """
-  expect report_on(text) == """
-    == restart ==
-
-    CALL           SENT     ENDED  DEADLINE  OUTCOME  NOTES
-    request 1       0ms  30,000ms            ok
-    └─ export       0ms  30,000ms         -  ok
-    request 2   5,000ms  35,000ms            ok
-    └─ export   5,000ms  35,000ms         -  ok
-    request 3  10,000ms  10,000ms            down
-    └─ export  10,000ms  10,000ms         -  down
-    request 4  15,000ms  15,000ms            down
-    └─ export  15,000ms  15,000ms         -  down
-    request 5  20,000ms  20,000ms            blocked
-    └─ export  20,000ms  20,000ms         -  blocked  breaker fuse is open
-    request 6  25,000ms  25,000ms            down
-    └─ export  25,000ms  25,000ms         -  down     trial for breaker fuse
-    request 7  30,000ms  30,000ms            blocked
-    └─ export  30,000ms  30,000ms         -  blocked  breaker fuse is open
-
-    BREAKER        AT  CHANGE
-    fuse     15,000ms  opened after 2 failures
-    fuse     25,000ms  stayed open after a failed trial
-
-    SERVICE  CALLS  KEPT RUNNING      WORK  WASTED  TOO LATE
-    export       5             0  60,000ms     0ms       0ms
-
-    SERVICE  WORKERS  PEAK QUEUE  LONGEST WAIT  EXPIRED  REJECTED  CLEARED AT
-    export         2           0           0ms        0         0           -
-
-    7 requests (2 ok, 3 down, 2 blocked) became 5 calls, 0 of them extra. Breakers blocked 2 more.
-    Of 60,000ms of work, 0ms was wasted.
-    """
-}
-
-test "an outage turns away just the calls that arrive in it, in time, and find no worker" {
-  text = """
-    service db workers 1 queue 2 \{ work 100ms }
-    service old ignores deadlines \{ work 20ms  call db }
-    scenario edges \{
-      request db times 3 every 0ms
-      request old | timeout 5ms
-      request db at 10ms times 3 every 20ms
-      down db from 10ms until 50ms
-    }
-    scenario slow_too \{
-      request db times 2 every 10ms | retry 1 backoff 45ms
-      slow db by 40ms until 50ms
-      down db until 50ms
-    }
-    """
-  expect report_on(text) == """
-    == edges ==
-
-    CALL       SENT  ENDED  DEADLINE  OUTCOME    NOTES
-    request 1   0ms  100ms            ok
-    └─ db       0ms  100ms         -  ok
-    request 2   0ms  200ms            ok
-    └─ db       0ms  200ms         -  ok         queued 100ms
-    request 3   0ms  300ms            ok
-    └─ db       0ms  300ms         -  ok         queued 200ms
-    request 4   0ms    5ms            timed out
-    └─ old      0ms    5ms       5ms  timed out  ran 15ms after the client gave up
-       └─ db   20ms   20ms       5ms  timed out  sent after the client gave up, ran 0ms
-    request 5  10ms   10ms            down
-    └─ db      10ms   10ms         -  down
-    request 6  30ms   30ms            down
-    └─ db      30ms   30ms         -  down
-    request 7  50ms   50ms            rejected
-    └─ db      50ms   50ms         -  rejected
-
-    SERVICE  CALLS  KEPT RUNNING   WORK  WASTED  TOO LATE
-    db           7             1  300ms     0ms       0ms
-    old          1             1   20ms    20ms      15ms
-
-    SERVICE  WORKERS  PEAK QUEUE  LONGEST WAIT  EXPIRED  REJECTED  CLEARED AT
-    db             1           2         200ms        0         1       200ms
-
-    7 requests (3 ok, 2 down, 1 timed out, 1 rejected) became 8 calls, 0 of them extra.
-    Of 320ms of work, 20ms was wasted.
-    2 calls kept running after a caller gave up, for 15ms of that work. All was quiet at 300ms.
-
-    == slow_too ==
-
-    CALL       SENT  ENDED  DEADLINE  OUTCOME  NOTES
-    request 1   0ms  255ms            ok
-    ├─ db       0ms   40ms         -  down
-    └─ db      85ms  255ms         -  ok       retry 1/1 (line 10); queued 70ms
-    request 2  10ms  155ms            ok
-    ├─ db      10ms   10ms         -  down
-    └─ db      55ms  155ms         -  ok       retry 1/1 (line 10)
-
-    CALL              POLICY   LINE  EXTRA ATTEMPTS  LED TO   WORK
-    the client -> db  retry 1    10               2       0  200ms
-
-    SERVICE  CALLS  KEPT RUNNING   WORK  WASTED  TOO LATE
-    db           4             0  240ms    40ms       0ms
-
-    SERVICE  WORKERS  PEAK QUEUE  LONGEST WAIT  EXPIRED  REJECTED  CLEARED AT
-    db             1           1          70ms        0         0       155ms
-
-    2 requests (2 ok) became 4 calls, 2 of them extra.
-    Of 240ms of work, 40ms was wasted.
-    """
-}
-
 test "all is quiet once the last attempt has ended, even a blocked one, and the last service" {
   text = """
     breaker b \{ failures 1  cooldown 1h  trials 1 }

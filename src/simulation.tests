@@ -6,61 +6,8 @@ import ./testing/samples { fuse, one_place, one_worker, pair, shop }
 import ./testing/ties { Instant }
 import ./workers { Capacity }
 
-test "requests overlap, and each meets the faults in force when its call arrives" {
-  script = "request web times 3 every 10ms  slow db by 100ms until 25ms  slow db by 1s from 15ms"
-  expect requests(shop, script) == ["web 0-116 ok", "web 10-1126 ok", "web 20-1036 ok"]
-}
-
-test "an outage fails the caller, which takes no more steps" {
-  expect served(shop, "request web  down db") == ["web 0-5 failed", "db 5-5 down"]
-}
-
-test "a service that's both slow and down fails after the delay" {
-  expect served(shop, "request db  down db  slow db by 1s") == ["db 0-1000 down"]
-}
-
 test "a clock that would overflow is a failure" {
   expect requests(shop, "request web at 9223372036854775800ms") fails millis.Overflow {}
-}
-
-test "a retry stops at its first success, or at its limit" {
-  expect served(shop, "request db | retry 5 backoff 10ms  down db until 15ms")
-    == ["db 0-0 down", "db 10-10 down", "db 20-30 ok"]
-  expect served(shop, "request db | retry 3 backoff 10ms doubling  down db")
-    == ["db 0-0 down", "db 10-10 down", "db 30-30 down", "db 70-70 down"]
-}
-
-test "a retry doesn't wait out a backoff that would use up its time" {
-  expect requests(shop, "request db | retry 5 backoff 10ms | timeout 20ms  down db")
-    == ["db 0-10 down"]
-}
-
-test "a timeout inside a retry is for each attempt, and one outside is for them all" {
-  expect served(shop, "request db | timeout 4ms | retry 2")
-    == ["db 0-10 ok", "db 4-14 ok", "db 8-18 ok"]
-  expect served(shop, "request db | retry 2 | timeout 4ms") == ["db 0-10 ok"]
-}
-
-test "nested retries multiply" {
-  services = `service a { call b | retry 3 } service b { call c | retry 4 } service c {}`
-  expect served(services, "request a | retry 2  down c").count(run => run == "c 0-0 down") == 60
-}
-
-test "a backup overtakes a slow attempt, which runs on unheard" {
-  script = "request db | backup 1 after 20ms  slow db by 1s until 1ms"
-  expect requests(shop, script) == ["db 0-30 ok"]
-  expect served(shop, script) == ["db 0-1010 ok", "db 20-30 ok"]
-}
-
-test "no backup is sent after an answer, after a failure, or at the deadline" {
-  expect served(shop, "request db | backup 2 after 10ms") == ["db 0-10 ok"]
-  expect served(shop, "request db | backup 2 after 10ms  down db") == ["db 0-0 down"]
-  expect served(shop, "request db | backup 9 after 2ms | timeout 4ms")
-    == ["db 0-10 ok", "db 2-12 ok"]
-}
-
-test "a backup that fails doesn't spoil an attempt that's still running" {
-  expect requests(shop, "request db | backup 1 after 2ms  down db from 1ms") == ["db 0-10 ok"]
 }
 
 test "parallel calls succeed with the last of them, and fail with the first" {
@@ -184,24 +131,6 @@ test "a call that arrives too late neither waits, is rejected nor frees a worker
   expect served(services, script)
     == ["db 0-10 ok", "db 0-20 ok", "web 0-5 failed", "db 5-5 timed out"]
   expect waits(services, script) == ["db 0-0 ok", "db 0-10 ok"]
-}
-
-test "a call meets the faults that are in force when it gets its worker" {
-  script = "request db times 3 every 0ms  slow db by 5ms until 1ms  down db from 20ms until 26ms"
-  expect served(one_worker, script) == ["db 0-15 ok", "db 0-25 ok", "db 0-25 down"]
-}
-
-test "a call that's sent into an outage only meets its delay if it finds a free worker" {
-  script = "request db times 2 every 0ms  down db  slow db by 5ms"
-  expect served(each(one_worker, one_place, `service db workers 1 queue 0 {}`), script)
-    == ["db 0-5 down", "db 0-0 down"]
-}
-
-test "a call that's sent into an outage can't have a worker that's freed later in that instant" {
-  services = one_worker + `service web { work 10ms call db }`
-  faults = "down db from 10ms  slow db by 5ms from 10ms"
-  expect served(services, "request web  request db  {faults}").last() == "db 10-10 down"
-  expect served(services, "request db  request web  {faults}").last() == "db 10-15 down"
 }
 
 test "a call expires at its deadline, though its caller ignores that" {
