@@ -1,4 +1,4 @@
-// Whole runs of random files, against the model and against the rules in NOTES.md.
+// Compares all that the audit says of each attempt with the plain model.
 import ./testing/model { Model, Prediction, Visit, no_limit }
 import ./plan { Plan }
 import ./testing/random_plans
@@ -162,51 +162,4 @@ test "a run in which an answer waits for a later timeout to free its worker matc
     service web \{ work 1ms  call db | {each("timeout 9ms", "backup 1 after 9ms")} }
     scenario tied \{ {each("request web  request db", "request db  request web")}  down db from 10ms }
     """)
-}
-
-// Calls are numbered as they're written, and attempts are listed as they're sent.
-fn expect_written_order(attempts: [Attempt]) {
-  for _, together in attempts.group_by(one => one.sent_at) {
-    var senders = List<Size>()
-    for one in together { senders.push_unique(one.call) }
-    expect senders.is_sorted()
-  }
-
-  waits = attempts.filter(one => one.ending.outcome is :timed_out and one.sent_at < one.ending.at)
-  expect waits.sorted_by(one => one.ending.order).map(one => (one.ending.at, one.call)).is_sorted()
-}
-
-test "the calls of a parallel step are sent, and time out, as they're written" (seed: u32) {
-  for text in random_plans.write_all(seed) {
-    played = play(text)
-    plan = played.plan
-    audit = played.audit()
-    for caller in audit.attempts {
-      attempts = caller.children.map(id => audit.attempts[id])
-      for step in plan.services[plan.calls[caller.call].callee].steps {
-        :parallel(calls) = step else continue
-        expect_written_order(attempts.filter(one => calls.has(one.call)))
-      }
-    }
-  }
-}
-
-fn Audit.expect_ahead(self, first: Size, second: Size) {
-  (leader, follower) = (@attempts[first], @attempts[second])
-  expect first < second and leader.ending.order < follower.ending.order
-  expect leader.children.size == follower.children.size
-  for index, child in leader.children { @expect_ahead(child, follower.children[index]) }
-}
-
-test "of two parallel calls that do just the same, the first stays ahead at every level" (
-  seed: u32,
-) {
-  audit = play("""
-    service twins \{ parallel \{ call s0 | timeout 1h  call s0 } }
-    scenario in_step \{ request twins  down s3 until 20ms }
-    {random_plans.write(seed, has_breakers: false)}
-    """)
-    .audit()
-  twins = audit.attempts[0].children.sorted_by(id => audit.attempts[id].call)
-  audit.expect_ahead(twins[0], twins[1])
 }

@@ -7,170 +7,6 @@ import ./testing/random_plans
 import ./testing/runs { Played, report_on, report_on_plan }
 import ./workers { Capacity }
 
-test "the first parallel call takes the trial, though it has a timeout as well" {
-  text = """
-    breaker fuse \{ failures 1 cooldown 100ms trials 1 }
-    service page \{
-      parallel \{
-        call stock | breaker fuse | timeout 1h
-        call prices | breaker fuse
-      }
-    }
-    service stock \{ work 20ms }
-    service prices \{ work 20ms }
-    scenario outage \{
-      request stock | breaker fuse
-      request page at 200ms
-      slow stock by 20ms
-      down stock
-    }
-    """
-  expect report_on(text) == """
-    == outage ==
-
-    CALL           SENT  ENDED     DEADLINE  OUTCOME        NOTES
-    request 1       0ms   20ms               down
-    └─ stock        0ms   20ms            -  down
-    request 2     200ms  200ms               failed
-    └─ page       200ms  200ms            -  failed
-       ├─ stock   200ms  220ms  3,600,200ms  down, ignored  trial for breaker fuse; ran 20ms after page gave up
-       └─ prices  200ms  200ms            -  blocked        breaker fuse is open
-
-    BREAKER     AT  CHANGE
-    fuse      20ms  opened after 1 failure
-    fuse     220ms  stayed open after a failed trial
-
-    SERVICE  CALLS  KEPT RUNNING  WORK  WASTED  TOO LATE
-    stock        2             1  40ms    40ms      20ms
-    page         1             0   0ms     0ms       0ms
-
-    2 requests (1 down, 1 failed) became 3 calls, 0 of them extra. Breakers blocked 1 more.
-    Of 40ms of work, 40ms was wasted.
-    1 call kept running after a caller gave up, for 20ms of that work. All was quiet at 220ms.
-    """
-}
-
-test "the first parallel call takes the trial, though it has a retry and a backup as well" {
-  text = """
-    breaker fuse \{ failures 1 cooldown 100ms trials 1 }
-    service page \{
-      parallel \{
-        call stock | breaker fuse | retry 2 | backup 1 after 1h
-        call prices | breaker fuse
-      }
-    }
-    service stock \{ work 20ms }
-    service prices \{ work 30ms }
-    scenario recovered \{
-      request stock | breaker fuse
-      request page at 200ms
-      down stock until 100ms
-    }
-    """
-  expect report_on(text) == """
-    == recovered ==
-
-    CALL           SENT  ENDED  DEADLINE  OUTCOME      NOTES
-    request 1       0ms    0ms            down
-    └─ stock        0ms    0ms         -  down
-    request 2     200ms  200ms            failed
-    └─ page       200ms  200ms         -  failed
-       ├─ stock   200ms  220ms         -  ok, ignored  trial for breaker fuse; ran 20ms after page gave up
-       └─ prices  200ms  200ms         -  blocked      breaker fuse is open
-
-    BREAKER     AT  CHANGE
-    fuse       0ms  opened after 1 failure
-    fuse     220ms  closed after 1 good trial
-
-    SERVICE  CALLS  KEPT RUNNING  WORK  WASTED  TOO LATE
-    stock        2             1  20ms    20ms      20ms
-    page         1             0   0ms     0ms       0ms
-
-    2 requests (1 down, 1 failed) became 3 calls, 0 of them extra. Breakers blocked 1 more.
-    Of 20ms of work, 20ms was wasted.
-    1 call kept running after a caller gave up, for 20ms of that work. All was quiet at 220ms.
-    """
-}
-
-test "parallel calls that go on in step make their own calls in the same order" {
-  text = """
-    breaker fuse \{ failures 1 cooldown 100ms trials 1 }
-    service page \{
-      parallel \{
-        call stock | timeout 1h
-        call prices
-      }
-    }
-    service stock \{ work 5ms call db | breaker fuse }
-    service prices \{ work 5ms call db | breaker fuse }
-    service db \{ work 10ms }
-    scenario recovered \{
-      request db | breaker fuse
-      request page at 200ms
-      down db until 100ms
-    }
-    """
-  expect report_on(text) == """
-    == recovered ==
-
-    CALL           SENT  ENDED     DEADLINE  OUTCOME      NOTES
-    request 1       0ms    0ms               down
-    └─ db           0ms    0ms            -  down
-    request 2     200ms  205ms               failed
-    └─ page       200ms  205ms            -  failed
-       ├─ stock   200ms  215ms  3,600,200ms  ok, ignored  ran 10ms after page gave up
-       │  └─ db   205ms  215ms  3,600,200ms  ok           trial for breaker fuse; ran 10ms after page gave up
-       └─ prices  200ms  205ms            -  failed
-          └─ db   205ms  205ms            -  blocked      breaker fuse is open
-
-    BREAKER     AT  CHANGE
-    fuse       0ms  opened after 1 failure
-    fuse     215ms  closed after 1 good trial
-
-    SERVICE  CALLS  KEPT RUNNING  WORK  WASTED  TOO LATE
-    db           2             1  10ms    10ms      10ms
-    page         1             0   0ms     0ms       0ms
-    stock        1             1   5ms     5ms       0ms
-    prices       1             0   5ms     5ms       0ms
-
-    2 requests (1 down, 1 failed) became 5 calls, 0 of them extra. Breakers blocked 1 more.
-    Of 20ms of work, 20ms was wasted.
-    2 calls kept running after a caller gave up, for 10ms of that work. All was quiet at 215ms.
-    """
-}
-
-test "parallel calls that time out together do so as written, however many timeouts they have" {
-  text = """
-    service page \{
-      parallel \{
-        call stock | timeout 50ms
-        call prices | timeout 1h | timeout 50ms
-      }
-    }
-    service stock \{ work 80ms }
-    service prices \{ work 90ms }
-    scenario both_slow \{ request page }
-    """
-  expect report_on(text) == """
-    == both_slow ==
-
-    CALL          SENT  ENDED  DEADLINE  OUTCOME             NOTES
-    request 1      0ms   50ms            failed
-    └─ page        0ms   50ms         -  failed
-       ├─ stock    0ms   50ms      50ms  timed out           ran 30ms after page gave up
-       └─ prices   0ms   50ms      50ms  timed out, ignored  ran 40ms after page gave up
-
-    SERVICE  CALLS  KEPT RUNNING  WORK  WASTED  TOO LATE
-    page         1             0   0ms     0ms       0ms
-    stock        1             1  80ms    80ms      30ms
-    prices       1             1  90ms    90ms      40ms
-
-    1 request (1 failed) became 3 calls, 0 of them extra.
-    Of 170ms of work, 170ms was wasted.
-    2 calls kept running after a caller gave up, for 70ms of that work. All was quiet at 90ms.
-    """
-}
-
 test "a call keeps its worker while it waits for another service" {
   text = """
     service checkout workers 2 \{

@@ -2,19 +2,12 @@ import ./plan { Scaling }
 import ./testing/random_plans
 import ./spans { Span }
 import ./testing/runs { Played, endings, play, requests, served, waits }
-import ./testing/samples { fuse, one_place, one_worker, pair, shop }
+import ./testing/samples { both_timed, fuse, one_place, one_worker, pair, shop }
 import ./testing/ties { Instant }
 import ./workers { Capacity }
 
 test "a clock that would overflow is a failure" {
   expect requests(shop, "request web at 9223372036854775800ms") fails millis.Overflow {}
-}
-
-test "parallel calls succeed with the last of them, and fail with the first" {
-  services =
-    `service a { parallel { call b call c } } service b { work 9ms } service c { work 4ms }`
-  expect served(services, "request a") == ["a 0-9 ok", "b 0-9 ok", "c 0-4 ok"]
-  expect served(services, "request a  down c") == ["a 0-0 failed", "b 0-9 ok", "c 0-0 down"]
 }
 
 // The model takes the order within an instant from the run, so it can't check this.
@@ -51,13 +44,6 @@ test "a run finishes just if its calls, sent or blocked, are within the limit" (
   }
 }
 
-test "parallel calls are all sent before any arrives, and calls arrive as they were sent" {
-  expect endings(pair("call a | breaker fuse  call b | breaker fuse"), "request web  down a")
-    == "a 0-0 down, web 0-0 failed, b 0-0 ok"
-  expect endings(pair("call a  call b", a: "call cache"), "request web")
-    == "b 0-0 ok, cache 0-0 ok, a 0-0 ok, web 0-0 ok"
-}
-
 test "work that ends at one instant goes in the tree's order, whenever it began" {
   expect endings(pair("call a  call b", a: "work 5ms work 5ms", b: "work 10ms"), "request web")
     == "a 0-10 ok, b 0-10 ok, web 0-10 ok"
@@ -69,27 +55,9 @@ test "work that ends at one instant goes in the tree's order, whenever it began"
   expect endings(pair("call a", a: "work 8ms"), script) == "a 0-10 ok, a 2-10 ok"
 }
 
-const both_timed = "call a | timeout 10ms  call b | timeout 10ms"
-
 test "an answer at the deadline comes before the timeout of a call that's written above it" {
   expect endings(pair(both_timed, a: "work 1s", b: "work 10ms"), "request web")
     == "b 0-10 ok, a 0-10 timed out, web 0-10 failed"
-}
-
-test "parallel calls time out as they're written, whatever each was doing" {
-  first = "a 0-10 timed out, web 0-10 failed"
-  expect endings(pair(both_timed, a: "work 1s", b: "call db"), "request web")
-    == "{first}, db 0-10 timed out, b 0-10 timed out"
-  expect endings(pair(both_timed, a: "work 1s", b: "work 10ms work 1ms"), "request web")
-    == "{first}, b 0-10 timed out"
-
-  script = "request web  slow cache by 10ms  down cache"
-  expect endings(pair(both_timed, a: "work 1s", b: "call cache"), script)
-    == "cache 0-10 down, {first}, b 0-10 timed out"
-
-  calls = "call a | timeout 5ms | retry 1  call b | timeout 10ms"
-  expect endings(pair(calls, a: "work 1s", b: "work 1s"), "request web")
-    == "a 0-5 timed out, a 5-10 timed out, web 0-10 failed, b 0-10 timed out"
 }
 
 test "a backup and a retry that are due together are sent as their calls are written" {

@@ -10,3 +10,6 @@ pub fn pair(calls: Str, a: Str = "", b: Str = "") -> Text {
   "breaker fuse \{ failures 1 cooldown 1s trials 1 } service db \{ work 1s } service cache \{}"
     + " service web \{ parallel \{ {calls} } } service a \{ {a} } service b \{ {b} }"
 }
+
+// Calls for a `pair` that have the same deadline.
+pub const both_timed = "call a | timeout 10ms  call b | timeout 10ms"
