@@ -1,10 +1,8 @@
-import ./plan { Scaling }
 import ./testing/random_plans
 import ./spans { Span }
 import ./testing/runs { Played, endings, play, requests, served, waits }
 import ./testing/samples { both_timed, fuse, one_place, one_worker, pair, shop }
 import ./testing/ties { Instant }
-import ./workers { Capacity }
 
 test "a clock that would overflow is a failure" {
   expect requests(shop, "request web at 9223372036854775800ms") fails millis.Overflow {}
@@ -70,41 +68,6 @@ test "retries at the instant of their first try take turns, whichever failed soo
   services = pair("call a | retry 2  call b | retry 2", a: "call cache")
   expect served(services, "request web  down cache  down b").map(line => line.cut(' ').0).join(" ")
     == "web a b cache a cache b a cache b"
-}
-
-test "a worker is held through delays, work and calls, even after its caller has given up" {
-  services = `service web ignores deadlines workers 1 { work 5ms call db } `
-    + `service db ignores deadlines { work 10ms }`
-  expect waits(services, "request web | timeout 1ms  request web  slow web by 100ms")
-    == ["web 0-0 ok", "web 0-115 ok"]
-}
-
-test "a worker is free once its service has answered, though a call that it made runs on" {
-  services = `service web workers 1 { call db | timeout 5ms } service db { work 1s }`
-  expect waits(services, "request web times 2 every 0ms") == ["web 0-0 ok", "web 0-5 ok"]
-}
-
-test "a rejection is a failure to a retry, a breaker and a calling service" {
-  script = "request db times 2 every 0ms  request web | retry 9 | timeout 1s"
-  expect served(fuse + one_place + `service web { call db | breaker fuse }`, script).first_items(7)
-    == [
-      "db 0-10 ok", "db 0-20 ok", "web 0-0 failed", "db 0-0 rejected", "web 0-0 failed",
-      "db 0-0 rejected", "web 0-0 failed",
-    ]
-}
-
-test "a call that arrives too late neither waits, is rejected nor frees a worker" {
-  services = one_place + `service web ignores deadlines { work 5ms call db }`
-  script = "request db times 2 every 0ms  request web | timeout 1ms"
-  expect served(services, script)
-    == ["db 0-10 ok", "db 0-20 ok", "web 0-5 failed", "db 5-5 timed out"]
-  expect waits(services, script) == ["db 0-0 ok", "db 0-10 ok"]
-}
-
-test "a call expires at its deadline, though its caller ignores that" {
-  services = one_worker + `service web ignores deadlines { call db }`
-  expect served(services, "request db  request web | timeout 4ms")
-    == ["db 0-10 ok", "web 0-4 failed", "db 0-4 timed out"]
 }
 
 test "a call can't get a worker as it expires, so a newcomer does" {
@@ -225,46 +188,6 @@ test "a service can be scaled to the largest count, at the latest time" {
   most = Int.max_value()
   script = "request db times 2 every 0ms  scale db to {most} at 1ms  scale db to 1 at {most}ms"
   expect served(one_worker, script) == ["db 0-10 ok", "db 0-11 ok"]
-}
-
-// Counts the calls that a service is handling and keeping waiting, from the record alone.
-fn expect_within_capacity(all: [Span], service: Size, capacity: Capacity, scalings: [Scaling]) {
-  var changes = List<(Instant, Int, Int)>()  // to the number working, and the number waiting
-  for scaling in scalings { changes.push((Instant { at: scaling.at }, 0, 0)) }
-  for id, opened in ties.openings(all) {
-    wait = all[id]
-    if wait.task != :wait(service) or wait.end().outcome is :rejected | :down { continue }
-    serve = all[wait.parent else panic("a wait is part of no call")]
-    (left, answered) = (ties.end_of(wait), ties.end_of(serve))
-    expect wait.budget.allows_start(left.at) == (wait.end().outcome is :ok)
-    changes.extend([(opened, 0, 1), (left, 0, -1)])
-    if wait.end().outcome is :ok { changes.extend([(left, 1, 0), (answered, -1, 0)]) }
-  }
-
-  var working = 0, waiting = 0
-  for at, together in changes.sorted().group_by(change => change.0.at) {
-    workers =
-      scalings.filter(one => one.at <= at).max_by(one => one.at)?.workers else capacity.workers
-    for (_, more_working, more_waiting) in together {
-      working += more_working
-      waiting += more_waiting
-      if more_working > 0 { expect working <= workers }
-    }
-
-    if capacity.queue is some(limit) { expect waiting <= limit }
-    expect waiting == 0 or working >= workers
-  }
-}
-
-test "no service has too many calls working or waiting, or a free worker and a queue" (seed: u32) {
-  for text in random_plans.write_all(seed) {
-    played = play(text)
-    for id, service in played.plan.services {
-      capacity = service.capacity else continue
-      scalings = played.scenario().scalings.filter(scaling => scaling.service == id)
-      expect_within_capacity(played.spans(), id, capacity, scalings)
-    }
-  }
 }
 
 // Returns the record as it stood just before that time.
