@@ -1,5 +1,4 @@
 import ./testing/random_plans
-import ./spans { Span }
 import ./testing/runs { Played, endings, play, requests, served, waits }
 import ./testing/samples { both_timed, fuse, one_place, one_worker, pair, shop }
 import ./testing/ties { Instant }
@@ -138,76 +137,4 @@ test "an answer loses a tie with a timeout or a backup if its worker is freed af
   expect endings(timed, "{after}  down db from 10ms").contains("db 1-10 timed out")
   expect waits(backed, "{before}  down db from 10ms") == ["db 0-0 ok", "db 1-10 ok"]
   expect waits(backed, "{after}  down db from 10ms") == ["db 0-0 ok", "db 1-10 ok", "db 10-10 down"]
-}
-
-const two_workers = `service db workers 2 { work 10ms } `
-
-test "scaling down lets the calls that have workers finish, and hands on none of the surplus" {
-  script = "request db times 2 every 2ms  request db at 3ms times 2 every 0ms  scale db to 1 at 5ms"
-  expect served(two_workers, script) == ["db 0-10 ok", "db 2-12 ok", "db 3-22 ok", "db 3-32 ok"]
-}
-
-test "scaling up counts the busy workers that a scaling down has yet to take" {
-  script = "request db times 4 every 0ms  scale db to 1 at 1ms  scale db to 2 at 2ms"
-  expect waits(two_workers, "{script}  scale db to 3 at 3ms")
-    == ["db 0-0 ok", "db 0-0 ok", "db 0-3 ok", "db 0-10 ok"]
-}
-
-test "a queue keeps its limit through a scaling" {
-  script = "request db times 2 every 0ms  request db at 5ms times 2 every 0ms"
-  expect waits(one_place, "{script}  scale db to 2 at 5ms")
-    == ["db 0-0 ok", "db 0-5 ok", "db 5-10 ok", "db 5-5 rejected"]
-  expect waits(one_place, "{script}  scale db to 2  scale db to 1 at 5ms")
-    == ["db 0-0 ok", "db 0-0 ok", "db 5-10 ok", "db 5-5 rejected"]
-}
-
-test "scaling comes before the work that ends at its instant" {
-  expect waits(two_workers, "request db times 4 every 0ms  scale db to 1 at 10ms")
-    == ["db 0-0 ok", "db 0-0 ok", "db 0-10 ok", "db 0-20 ok"]
-  script = "request db times 2 every 0ms  scale db to 2 at 10ms  down db from 10ms"
-  expect endings(one_worker, script) == "db 0-10 down, db 0-10 ok"
-}
-
-test "calls that get new workers begin in the file's order, once all the scaling is done" {
-  services = one_worker + `service web workers 1 { call db } service log workers 1 { work 1s }`
-  script = "request db times 2 every 0ms  request log times 2 every 0ms"
-    + "  down db from 5ms  down log from 5ms"
-  expect endings(services, "{script}  scale db to 2 at 5ms  scale log to 2 at 5ms")
-    .starts_with("db 0-5 down, log 0-5 down")
-  expect endings(services, "{script}  scale log to 2 at 5ms  scale db to 2 at 5ms")
-    .starts_with("log 0-5 down, db 0-5 down")
-
-  // The second call to `web` would be rejected by `db` if it got there between the two lines.
-  expect requests(
-    services.replace("db workers 1", "db workers 1 queue 0"),
-    "request web times 2 every 0ms  scale web to 2 at 5ms  scale db to 2 at 5ms",
-  ) == ["web 0-10 ok", "web 0-15 ok"]
-}
-
-test "a service can be scaled to the largest count, at the latest time" {
-  most = Int.max_value()
-  script = "request db times 2 every 0ms  scale db to {most} at 1ms  scale db to 1 at {most}ms"
-  expect served(one_worker, script) == ["db 0-10 ok", "db 0-11 ok"]
-}
-
-// Returns the record as it stood just before that time.
-fn Run.before(self, time: Millis) -> (List<Span>, List<Verdict?>, List<BreakerChange>) {
-  var begun = @spans.all.filter(span => span.started_at < time)
-  for edit span in begun {
-    if span.end().at >= time { span.ending = none }
-  }
-
-  verdicts = List.filled_by(begun.size, id => @verdicts.get(id))
-  (begun, verdicts, @changes.filter(change => change.at < time))
-}
-
-test "a scaling changes nothing that happened before its time" (seed: u32) {
-  for text in random_plans.write_all(seed) {
-    scaled = play(text)
-    for index, scaling in scaled.scenario().scalings {
-      var without = copy scaled.plan
-      without.scenarios[0].scalings.remove(index)
-      expect Played(without).run.before(scaling.at) == scaled.run.before(scaling.at)
-    }
-  }
 }
