@@ -1,45 +1,9 @@
-import ./testing/random_plans
-import ./testing/runs { Played, endings, play, requests, served, waits }
-import ./testing/samples { both_timed, fuse, one_place, one_worker, pair, shop }
-import ./testing/ties { Instant }
-
-test "a clock that would overflow is a failure" {
-  expect requests(shop, "request web at 9223372036854775800ms") fails millis.Overflow {}
-}
-
-// The model takes the order within an instant from the run, so it can't check this.
-test "a new request arrives after all else at its instant" (seed: u32) {
-  for text in random_plans.write_all(seed) {
-    played = play(text)
-    all = played.spans()
-
-    // Each opening and ending, with the span of the request that it's part of.
-    var roots = List<Int>(), events = List<(Instant, Int)>()
-    for id, opened in ties.openings(all) {
-      roots.push(if all[id].parent is some(parent) { roots[parent] } else { id })
-      events.push((opened, roots[id]))
-      events.push((ties.end_of(all[id]), roots[id]))
-    }
-
-    var newest = 0
-    for (instant, request) in events.sorted() {
-      newest = max(newest, request)
-      expect request == newest or instant.at > all[newest].started_at
-    }
-  }
-}
-
-test "a run finishes just if its calls, sent or blocked, are within the limit" (seed: u32) {
-  for text in random_plans.write_all(seed) {
-    whole = play(text)
-    calls = whole.spans().count(span => span.task is :serve(_))
-      + whole.run.verdicts.count((_, verdict) => verdict is :blocked)
-    expect run(whole.plan, whole.scenario(), calls).spans.all == whole.spans()
-
-    limit = calls - 1
-    expect run(whole.plan, whole.scenario(), limit) fails TooManyCalls { limit }
-  }
-}
+// The order within an instant, as NOTES.md gives it. That parallel calls keep their written order
+// is in parallel.tests, and that scaling comes first is in scaling.tests.
+import ../testing/random_plans
+import ../testing/runs { endings, play, requests, served, waits }
+import ../testing/samples { both_timed, one_place, one_worker, pair }
+import ../testing/ties { Instant }
 
 test "work that ends at one instant goes in the tree's order, whenever it began" {
   expect endings(pair("call a  call b", a: "work 5ms work 5ms", b: "work 10ms"), "request web")
@@ -137,4 +101,26 @@ test "an answer loses a tie with a timeout or a backup if its worker is freed af
   expect endings(timed, "{after}  down db from 10ms").contains("db 1-10 timed out")
   expect waits(backed, "{before}  down db from 10ms") == ["db 0-0 ok", "db 1-10 ok"]
   expect waits(backed, "{after}  down db from 10ms") == ["db 0-0 ok", "db 1-10 ok", "db 10-10 down"]
+}
+
+// The model takes the order within an instant from the run, so it can't check this.
+test "a new request arrives after all else at its instant" (seed: u32) {
+  for text in random_plans.write_all(seed) {
+    played = play(text)
+    all = played.spans()
+
+    // Each opening and ending, with the span of the request that it's part of.
+    var roots = List<Int>(), events = List<(Instant, Int)>()
+    for id, opened in ties.openings(all) {
+      roots.push(if all[id].parent is some(parent) { roots[parent] } else { id })
+      events.push((opened, roots[id]))
+      events.push((ties.end_of(all[id]), roots[id]))
+    }
+
+    var newest = 0
+    for (instant, request) in events.sorted() {
+      newest = max(newest, request)
+      expect request == newest or instant.at > all[newest].started_at
+    }
+  }
 }
