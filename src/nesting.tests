@@ -1,8 +1,53 @@
-// Random files that use their breakers freely, against a plain search of every pair of calls.
+// The files that are refused for a breaker inside itself. After some examples, random files that
+// use their breakers freely are compared with a plain search of every pair of calls.
 import random { Rng }
 import ./parser
 import ./plan { Plan }
 import ./simulation
+import ./testing/runs { problem }
+
+test "a call can't name a breaker twice, even through a named policy" {
+  above = """
+    breaker fuse \{ failures 3 cooldown 1s trials 1 }
+    policy careful = breaker fuse | retry 1
+    service a \{} scenario s \{
+    """
+  twice = "4:1: the call on line 4 names breaker `fuse` twice; declare a second breaker for one use"
+  expect problem("{above}\nrequest a | breaker fuse | timeout 1s | breaker fuse }") == twice
+  expect problem("{above}\nrequest\na | careful\n| breaker fuse }") == twice
+  expect problem("{above}\nrequest a } policy unused = careful | careful") == "accepted"
+}
+
+test "a breaker that's used at two levels is refused, even if no scenario gets there" {
+  advice = "and both name breaker `fuse`; declare a second breaker for one of them"
+  named = """
+    breaker fuse \{ failures 3 cooldown 1s trials 1 }
+    policy standard = timeout 500ms | breaker fuse
+    service checkout \{ work 5ms call stock | standard }
+    service stock \{ work 20ms }
+    scenario blip \{
+      request checkout times 600 every 100ms | standard
+      down stock from 1s until 1300ms
+    }
+    """
+  expect problem(named) == "3:29: the call on line 6 can lead to the call on line 3, {advice}"
+
+  unused = """
+    breaker fuse \{ failures 3 cooldown 1s trials 2 }
+    service checkout \{ call cart | breaker fuse | retry 1 }
+    service cart \{ work 5ms call stock }
+    service stock \{
+      parallel \{
+        call cache
+        call db | timeout 50ms | breaker fuse
+      }
+    }
+    service cache \{ work 1ms }
+    service db \{ work 10ms }
+    scenario only_cache \{ request cache }
+    """
+  expect problem(unused) == "7:5: the call on line 2 can lead to the call on line 7, {advice}"
+}
 
 const service_count = 6
 const breaker_count = 4

@@ -1,10 +1,6 @@
 import random { Rng }
 import ./testing/random_plans
-
-fn problem(text: Str) -> Text {
-  _ = parse(text) catch e { return "{e.line}:{e.column}: {e.message}" }
-  "accepted"
-}
+import ./testing/runs { problem, report_on }
 
 test "services may be called before they're declared" {
   plan = parse(`service web { work 2s call db-1 } service db-1 {} scenario s { request web }`)
@@ -85,18 +81,6 @@ test "a breaker is declared once, above its use" {
     == "1:30: there's no breaker named `fuse` above this point"
 }
 
-test "a call can't name a breaker twice, even through a named policy" {
-  above = """
-    breaker fuse \{ failures 3 cooldown 1s trials 1 }
-    policy careful = breaker fuse | retry 1
-    service a \{} scenario s \{
-    """
-  twice = "4:1: the call on line 4 names breaker `fuse` twice; declare a second breaker for one use"
-  expect problem("{above}\nrequest a | breaker fuse | timeout 1s | breaker fuse }") == twice
-  expect problem("{above}\nrequest\na | careful\n| breaker fuse }") == twice
-  expect problem("{above}\nrequest a } policy unused = careful | careful") == "accepted"
-}
-
 test "a named policy stands for its layers, which keep their own lines" {
   plan = parse("""
     policy quick = timeout 1s
@@ -110,6 +94,29 @@ test "a named policy stands for its layers, which keep their own lines" {
   ]
   expect problem("policy p = p") == "1:12: there's no policy named `p` above this point"
   expect problem("policy retry = timeout 1s") == "1:8: there's already a policy named `retry`"
+}
+
+test "a named policy can stand for 100 policies and no more, but a call can have more" {
+  policies = "policy ten = timeout 1s{" | timeout 1s".repeat(9)}\n"
+    + "policy hundred = ten{" | ten".repeat(9)}\n"
+  db = "service db \{ work 1ms }\n"
+  expect report_on(policies + db + `scenario s { request db | hundred | hundred }`) == """
+    == s ==
+
+    CALL       SENT  ENDED  DEADLINE  OUTCOME  NOTES
+    request 1   0ms    1ms            ok
+    └─ db       0ms    1ms   1,000ms  ok
+
+    SERVICE  CALLS  KEPT RUNNING  WORK  WASTED  TOO LATE
+    db           1             0   1ms     0ms       0ms
+
+    1 request (1 ok) became 1 call, 0 of them extra.
+    Of 1ms of work, 0ms was wasted.
+    """
+
+  unused = "policy oversized = hundred | retry 1\n"
+  expect problem(policies + unused + db + `scenario s { request db }`)
+    == "3:8: policy `oversized` stands for more than the limit of 100 policies"
 }
 
 test "named policies that each double the last are refused at the first that's too large" {
@@ -196,6 +203,15 @@ test "a scaling needs a service that declares workers, and a count" {
   expect problem(`scenario s { scale a to 2  request a }`) == "1:20: there's no service named `a`"
   expect problem(`scenario s { request a  scale a to 2  scale a to 3 at 1s } service a {}`)
     == "1:31: service `a` can't be scaled, since it doesn't declare `workers`"
+  expect problem("""
+    service db \{ work 10ms }
+
+    scenario unlimited \{
+      request db
+      scale db to 8 at 1s
+    }
+    """)
+    == "5:9: service `db` can't be scaled, since it doesn't declare `workers`"
   expect problem(`scenario s { scale a to 0 }`) == "1:25: a count has to be at least 1"
   expect problem(`scenario s { scale a 2 }`) == "1:22: expected `to`, but found `2`"
   expect problem(`service a workers 1 {} scenario s { scale a to 2 }`)
@@ -205,6 +221,16 @@ test "a scaling needs a service that declares workers, and a count" {
 test "a service can't be scaled twice at one time in one scenario" {
   expect problem(`scenario s { scale a to 2  scale a to 3 at 1s  scale a to 2 at 0ms }`)
     == "1:54: service `a` is scaled twice at 0ms"
+  expect problem("""
+    service db workers 4 \{ work 10ms }
+
+    scenario undecided \{
+      request db
+      scale db to 8 at 1s
+      scale db to 6 at 1000ms
+    }
+    """)
+    == "6:9: service `db` is scaled twice at 1,000ms"
   expect problem("""
     service a workers 1 \{} service b workers 1 \{}
     scenario s \{ request a  scale a to 2  scale b to 2 }
@@ -227,6 +253,40 @@ test "a damaged file is read or refused, without a panic" (seed: u32, position: 
   index = Int(position) % input.size
   if byte is some(new_byte) { input[index] = new_byte } else { input.truncate(index) }
   _ = problem(input.utf8_lossy())
+}
+
+test "a lone CR ends a comment, and counts as a line" {
+  text = "service db \{}\r\nscenario a \{ request db }\r# an outage\r\r"
+    + "scenario b \{\r  request db | retry 1  # once more\r  down db\r}\r"
+  expect report_on(text) == """
+    == a ==
+
+    CALL       SENT  ENDED  DEADLINE  OUTCOME  NOTES
+    request 1   0ms    0ms            ok
+    └─ db       0ms    0ms         -  ok
+
+    SERVICE  CALLS  KEPT RUNNING  WORK  WASTED  TOO LATE
+    db           1             0   0ms     0ms       0ms
+
+    1 request (1 ok) became 1 call, 0 of them extra.
+    Of 0ms of work, 0ms was wasted.
+
+    == b ==
+
+    CALL       SENT  ENDED  DEADLINE  OUTCOME  NOTES
+    request 1   0ms    0ms            down
+    ├─ db       0ms    0ms         -  down
+    └─ db       0ms    0ms         -  down     retry 1/1 (line 6)
+
+    CALL              POLICY   LINE  EXTRA ATTEMPTS  LED TO  WORK
+    the client -> db  retry 1     6               1       0   0ms
+
+    SERVICE  CALLS  KEPT RUNNING  WORK  WASTED  TOO LATE
+    db           2             0   0ms     0ms       0ms
+
+    1 request (1 down) became 2 calls, 1 of them extra.
+    Of 0ms of work, 0ms was wasted.
+    """
 }
 
 // None of these ends a line, though some programs take them to.

@@ -27,6 +27,12 @@ pub fn play_script(services: Str, script: Str) -> Played {
   play("{services} scenario test \{ {script} }")
 }
 
+// Returns the mistake that a file is refused for, after its line and column, or else "accepted".
+pub fn problem(text: Str) -> Text {
+  _ = parser.parse(text) catch e { return "{e.line}:{e.column}: {e.message}" }
+  "accepted"
+}
+
 // Returns the reports on all of a file's scenarios, without the last line break.
 pub fn report_on(text: Str, has_tree: Bool = true) -> Text {
   report_on_plan(parser.parse(text), has_tree)
