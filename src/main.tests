@@ -52,6 +52,30 @@ test "each failure has its message and its exit code" with scenarios {
   })
 }
 
+test "a scenario that fails keeps the reports before it, and stops those after it" with scenarios {
+  with_tool(() => {
+    text = """
+      service db \{ work 1s }
+      scenario calm \{ request db }
+      scenario endless \{ request db | retry 100 backoff 1h doubling  down db }
+      scenario never_run \{ request db }
+      """
+    expected = """
+      == calm ==
+
+      SERVICE  CALLS  KEPT RUNNING     WORK  WASTED  TOO LATE
+      db           1             0  1,000ms     0ms       0ms
+
+      1 request (1 ok) became 1 call, 0 of them extra.
+      Of 1,000ms of work, 0ms was wasted.
+      """
+    expect run_command("--summary", input: text) == CommandResult {
+      ..refusal(1, "scenario `endless` takes more milliseconds than can be counted"),
+      stdout: expected + "\n",
+    }
+  })
+}
+
 test "a reader that goes away ends the tool with 141" with scenarios {
   with_tool(() => {
     process = start_command("shop")
@@ -72,6 +96,44 @@ test "options choose the scenario, and how much of the tree is drawn" with scena
     expect run_command("chain --depth 0").exit_code == 2
     brief = run_command("chain --summary").stdout
     expect brief.contains("became 2 calls") and not brief.contains("└─")
+  })
+}
+
+test "--depth folds the tree of the chosen scenario, and leaves its totals whole" with scenarios {
+  with_tool(() => {
+    text = """
+      service web \{ call cart  call db }
+      service cart \{ call db | retry 1 }
+      service db \{ call disk }
+      service disk \{ work 5ms }
+      scenario calm \{ request web }
+      scenario blip \{ request web  slow disk by 5ms until 1ms  down disk until 1ms }
+      """
+    expected = """
+      == blip ==
+
+      CALL               SENT  ENDED  DEADLINE  OUTCOME  NOTES
+      request 1           0ms   15ms            ok
+      └─ web              0ms   15ms         -  ok
+         ├─ cart          0ms   10ms         -  ok
+         │  └─ (4 more)
+         └─ db           10ms   15ms         -  ok
+            └─ (1 more)
+
+      CALL        POLICY   LINE  EXTRA ATTEMPTS  LED TO  WORK
+      cart -> db  retry 1     2               1       1   5ms
+
+      SERVICE  CALLS  KEPT RUNNING  WORK  WASTED  TOO LATE
+      web          1             0   0ms     0ms       0ms
+      cart         1             0   0ms     0ms       0ms
+      db           3             0   0ms     0ms       0ms
+      disk         3             0  15ms     5ms       0ms
+
+      1 request (1 ok) became 8 calls, 2 of them extra.
+      Of 15ms of work, 5ms was wasted.
+      """
+    expect run_command("-s blip --depth 2", input: text)
+      == CommandResult { exit_code: 0, stdout: expected + "\n" }
   })
 }
 

@@ -58,6 +58,17 @@ test "services can't call each other in a circle" {
     == "1:9: calls go in a circle: a -> b -> a"
 }
 
+test "a circle is refused even if no scenario gets there" {
+  text = """
+    service cart \{ call stock }
+    service stock \{ call prices }
+    service prices \{ call cart }
+    service db \{}
+    scenario elsewhere \{ request db }
+    """
+  expect problem(text) == "1:9: calls go in a circle: cart -> stock -> prices -> cart"
+}
+
 test "a call's policies are listed from the innermost out" {
   plan = parse("service a \{} scenario s \{ request a | timeout 1s\n | timeout 2s }")
   expect plan.calls[0].layers

@@ -31,6 +31,48 @@ test "a breaker inside a retry sees each attempt, and one outside sees one outco
   expect served(fuse + shop, "request db | retry 9 | breaker fuse  down db").size == 10
 }
 
+test "a breaker closes once all its trials have passed, and a trial may retry" {
+  text = """
+    breaker fuse \{ failures 1  cooldown 100ms  trials 2 }
+    service db \{ work 30ms }
+    scenario two_trials \{
+      request db | breaker fuse
+      request db at 100ms times 3 every 10ms | retry 1 backoff 5ms | breaker fuse
+      request db at 140ms | breaker fuse
+      down db until 101ms
+    }
+    """
+  expect report_on(text) == """
+    == two_trials ==
+
+    CALL        SENT  ENDED  DEADLINE  OUTCOME  NOTES
+    request 1    0ms    0ms            down
+    └─ db        0ms    0ms         -  down
+    request 2  100ms  135ms            ok
+    ├─ db      100ms  100ms         -  down     trial for breaker fuse
+    └─ db      105ms  135ms         -  ok       trial for breaker fuse; retry 1/1 (line 5)
+    request 3  110ms  140ms            ok
+    └─ db      110ms  140ms         -  ok       trial for breaker fuse
+    request 4  120ms  120ms            blocked
+    └─ db      120ms  120ms         -  blocked  breaker fuse is open
+    request 5  140ms  170ms            ok
+    └─ db      140ms  170ms         -  ok
+
+    CALL              POLICY   LINE  EXTRA ATTEMPTS  LED TO  WORK
+    the client -> db  retry 1     5               1       0  30ms
+
+    BREAKER     AT  CHANGE
+    fuse       0ms  opened after 1 failure
+    fuse     140ms  closed after 2 good trials
+
+    SERVICE  CALLS  KEPT RUNNING  WORK  WASTED  TOO LATE
+    db           5             0  90ms     0ms       0ms
+
+    5 requests (3 ok, 1 down, 1 blocked) became 5 calls, 1 of them extra. Breakers blocked 1 more.
+    Of 90ms of work, 0ms was wasted.
+    """
+}
+
 test "calls side by side share a breaker, inside a different one" {
   text = """
     breaker front \{ failures 2 cooldown 100ms trials 1 }

@@ -1,7 +1,7 @@
 // The order within an instant, as NOTES.md gives it. That parallel calls keep their written order
 // is in parallel.tests, and that scaling comes first is in scaling.tests.
 import ../testing/random_plans
-import ../testing/runs { endings, play, requests, served, waits }
+import ../testing/runs { endings, play, report_on, requests, served, waits }
 import ../testing/samples { both_timed, one_place, one_worker, pair }
 import ../testing/ties { Instant }
 
@@ -31,6 +31,55 @@ test "retries at the instant of their first try take turns, whichever failed soo
   services = pair("call a | retry 2  call b | retry 2", a: "call cache")
   expect served(services, "request web  down cache  down b").map(line => line.cut(' ').0).join(" ")
     == "web a b cache a cache b a cache b"
+}
+
+test "retries that take turns reach a shared breaker in turn" {
+  text = """
+    breaker fuse \{ failures 4  cooldown 1s  trials 1 }
+    service web \{
+      parallel \{
+        call stock | breaker fuse | retry 3
+        call prices | breaker fuse | retry 3
+      }
+    }
+    service stock \{ call db }
+    service prices \{}
+    service db \{}
+    scenario retries_take_turns \{ request web  down db  down prices }
+    """
+  expect report_on(text) == """
+    == retries_take_turns ==
+
+    CALL          SENT  ENDED  DEADLINE  OUTCOME           NOTES
+    request 1      0ms    0ms            failed
+    └─ web         0ms    0ms         -  failed
+       ├─ stock    0ms    0ms         -  failed
+       │  └─ db    0ms    0ms         -  down
+       ├─ prices   0ms    0ms         -  down
+       ├─ stock    0ms    0ms         -  failed            retry 1/3 (line 4)
+       │  └─ db    0ms    0ms         -  down
+       ├─ prices   0ms    0ms         -  down              retry 1/3 (line 5)
+       ├─ stock    0ms    0ms         -  blocked           retry 2/3 (line 4); breaker fuse is open
+       ├─ prices   0ms    0ms         -  blocked           retry 2/3 (line 5); breaker fuse is open
+       ├─ stock    0ms    0ms         -  blocked           retry 3/3 (line 4); breaker fuse is open
+       └─ prices   0ms    0ms         -  blocked, ignored  retry 3/3 (line 5); breaker fuse is open
+
+    CALL           POLICY   LINE  EXTRA ATTEMPTS  LED TO  WORK
+    web -> stock   retry 3     4               1       1   0ms
+    web -> prices  retry 3     5               1       0   0ms
+
+    BREAKER   AT  CHANGE
+    fuse     0ms  opened after 4 failures
+
+    SERVICE  CALLS  KEPT RUNNING  WORK  WASTED  TOO LATE
+    web          1             0   0ms     0ms       0ms
+    stock        2             0   0ms     0ms       0ms
+    prices       2             0   0ms     0ms       0ms
+    db           2             0   0ms     0ms       0ms
+
+    1 request (1 failed) became 7 calls, 3 of them extra. Breakers blocked 4 more.
+    Of 0ms of work, 0ms was wasted.
+    """
 }
 
 test "a call can't get a worker as it expires, so a newcomer does" {

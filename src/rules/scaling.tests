@@ -92,6 +92,43 @@ test "scaling up counts the busy workers that a scaling down has yet to take" {
     == ["db 0-0 ok", "db 0-0 ok", "db 0-3 ok", "db 0-10 ok"]
 }
 
+test "busy workers stay through a scaling down, and count toward the next scaling up" {
+  text = """
+    service db workers 3 \{ work 100ms }
+    scenario busy_workers_stay \{
+      request db times 6 every 10ms
+      scale db to 1 at 60ms
+      scale db to 2 at 105ms
+    }
+    """
+  expect report_on(text) == """
+    == busy_workers_stay ==
+
+    CALL       SENT  ENDED  DEADLINE  OUTCOME  NOTES
+    request 1   0ms  100ms            ok
+    └─ db       0ms  100ms         -  ok
+    request 2  10ms  110ms            ok
+    └─ db      10ms  110ms         -  ok
+    request 3  20ms  120ms            ok
+    └─ db      20ms  120ms         -  ok
+    request 4  30ms  210ms            ok
+    └─ db      30ms  210ms         -  ok       queued 80ms
+    request 5  40ms  220ms            ok
+    └─ db      40ms  220ms         -  ok       queued 80ms
+    request 6  50ms  310ms            ok
+    └─ db      50ms  310ms         -  ok       queued 160ms
+
+    SERVICE  CALLS  KEPT RUNNING   WORK  WASTED  TOO LATE
+    db           6             0  600ms     0ms       0ms
+
+    SERVICE  WORKERS  PEAK QUEUE  LONGEST WAIT  EXPIRED  REJECTED  CLEARED AT
+    db        1 to 3           3         160ms        0         0       210ms
+
+    6 requests (6 ok) became 6 calls, 0 of them extra.
+    Of 600ms of work, 0ms was wasted.
+    """
+}
+
 test "a queue keeps its limit through a scaling" {
   script = "request db times 2 every 0ms  request db at 5ms times 2 every 0ms"
   expect waits(one_place, "{script}  scale db to 2 at 5ms")
