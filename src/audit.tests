@@ -154,8 +154,26 @@ test "a run in which backups tie matches the model" {
     """)
 }
 
+// Returns whether a backup was sent at the instant that the last of the copies before it ended.
+// An answer wins such a tie, unless it has to wait for a worker.
+fn has_backup_that_won_a_tie(text: Str) -> Bool {
+  played = play(text)
+  for parent, copies in played.spans().group_by(span => span.parent) {
+    :policy(site) = played.spans()[parent else continue].task else continue
+    if played.plan.layer(site).policy is not :backup(_) { continue }
+    for sent in 1..copies.size {
+      if copies[..sent].all(earlier => earlier.end().at <= copies[sent].started_at) { return true }
+    }
+  }
+
+  false
+}
+
 test "a run in which an answer waits for a later timeout to free its worker matches the model" {
-  for text in random_plans.write_all(823252713) { compare_with_model(text) }
+  // The tie is rare. If a change to the random files loses it, keep the old file here as text.
+  files = random_plans.write_all(823252713)
+  expect files.any(has_backup_that_won_a_tie)
+  for text in files { compare_with_model(text) }
   compare_with_model("""
     service db ignores deadlines workers 1 \{ call slow | timeout 10ms }
     service slow \{ work 1s }
