@@ -258,9 +258,8 @@ test "the words for scaling can still be names" {
 }
 
 test "a damaged file is read or refused, without a panic" (seed: u32, position: u16, byte: u8?) {
-  text = random_plans.write(seed, has_breakers: true)
-  limited = random_plans.with_workers(text, seed)
-  var input = each(text, limited, random_plans.with_scalings(limited, seed)).into_bytes()
+  draft = random_plans.deep(seed, has_breakers: true)
+  var input = each(random_plans.variants(draft, seed)).text().into_bytes()
   index = Int(position) % input.size
   if byte is some(new_byte) { input[index] = new_byte } else { input.truncate(index) }
   _ = problem(input.utf8_lossy())
@@ -313,7 +312,7 @@ test "nothing but LF and CR ends a comment or a line" {
 // Adds comments and blank lines to a random file.
 fn annotated_lines(edit rng: Rng, seed: u32) -> List<Text> {
   var lines = List<Text>()
-  for line in random_plans.write(seed, has_breakers: true).lines() {
+  for line in random_plans.deep(seed, has_breakers: true).text().lines() {
     lines.push(if rng.chance(0.3) { "{line}  # é }" } else { line })
     if rng.chance(0.2) {
       lines.push(if rng.chance(0.5) { "" } else { "#" })

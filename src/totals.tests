@@ -45,8 +45,7 @@ fn checked_totals(text: Str) -> Totals {
 }
 
 test "the totals match the model's" (seed: u32) {
-  files = random_plans.write_all(seed)
-  for text in files + files.map(random_plans.with_late_retries) {
+  for text in random_plans.write_all_with_late_retries(seed) {
     all = checked_totals(text).all
     expect all.late <= all.wasted <= all.work
   }

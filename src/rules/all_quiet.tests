@@ -58,8 +58,7 @@ fn printed_time(word: Str) -> Int? { (try word.strip_suffix("ms")).replace(",", 
 
 // A row's first two times are when it was sent and when it ended.
 test "nothing in a report's tree ends after all was quiet" (seed: u32) {
-  files = random_plans.write_all(seed)
-  for text in files + files.map(random_plans.with_late_retries) {
+  for text in random_plans.write_all_with_late_retries(seed) {
     report = report_on(text)
     sentence = report.cut_text("All was quiet at ").1 else continue
     quiet_at = printed_time(sentence.trim_suffix(".")) else panic("{sentence}")

@@ -37,7 +37,7 @@ test "a service that ignores its deadline still keeps to its own timeouts" {
 }
 
 test "each call keeps to its time, whatever the policies" (seed: u32) {
-  played = play(random_plans.write(seed, has_breakers: true))
+  played = play(random_plans.deep(seed, has_breakers: true).text())
   plan = played.plan
   audit = played.audit()
   for caller in audit.attempts {

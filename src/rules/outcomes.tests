@@ -34,5 +34,5 @@ pub fn expect_one_answer_each(audit: Audit) {
 }
 
 test "each call has one answer, whatever the policies" (seed: u32) {
-  expect_one_answer_each(play(random_plans.write(seed, has_breakers: true)).audit())
+  expect_one_answer_each(play(random_plans.deep(seed, has_breakers: true).text()).audit())
 }

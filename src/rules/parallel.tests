@@ -238,7 +238,7 @@ test "of two parallel calls that do just the same, the first stays ahead at ever
   audit = play("""
     service twins \{ parallel \{ call s0 | timeout 1h  call s0 } }
     scenario in_step \{ request twins  down s3 until 20ms }
-    {random_plans.write(seed, has_breakers: false)}
+    {random_plans.deep(seed, has_breakers: false).text()}
     """)
     .audit()
   twins = audit.attempts[0].children.sorted_by(id => audit.attempts[id].call)
