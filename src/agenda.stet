@@ -1,10 +1,7 @@
 // The virtual clock, and the events that are waiting for it.
 import ./lineage { Lineage }
 import ./millis { Millis }
-
-// Of the events at one instant, a lower kind goes first, and then a lower number. After that, it's
-// up to their spans' places in the tree.
-pub data Rank { kind: Int, number: Int = 0, span: Size? = none }
+import ./rank { Kind, Rank }
 
 type Entry<T> { at: Millis, rank: Rank, serial: Int, event: T }
 
@@ -105,20 +102,15 @@ fn Agenda.is_fresh_next(self, lineage: Lineage) -> Bool {
 
 fn is_sooner<T>(a: Entry<T>, b: Entry<T>) -> Bool { (a.at, a.serial) < (b.at, b.serial) }
 
-fn Rank.is_before(self, other: Rank, lineage: Lineage) -> Bool {
-  if @kind != other.kind { return @kind < other.kind }
-  if @number != other.number { return @number < other.number }
-  @span is some(own) and other.span is some(theirs) and lineage.is_before(own, theirs)
-}
-
 // Each event has a root of its own, so the tree's order is the order of adding.
-test "events come out by time, kind, number and then place" (events: List<(u8, Bool, Bool)>) {
+test "events come out by time, kind, turn and then place" (events: List<(u8, Bool, Bool)>) {
   var agenda = Agenda<Int>.new(), lineage = Lineage(), expected = List<(Int, Int, Int, Int)>()
-  for span, (at, is_late_kind, is_late_number) in events {
-    (kind, number) = (if is_late_kind { 1 } else { 0 }, if is_late_number { 1 } else { 0 })
+  for span, (at, is_late_kind, is_late_turn) in events {
+    kind: Kind = if is_late_kind { :timer } else { :delivery }
+    turn = if is_late_turn { 1 } else { 0 }
     lineage.add(none)
-    agenda.add(at, Rank { kind, number, span }, span, lineage)
-    expected.push((at, kind, number, span))
+    agenda.add(at, Rank { kind, turn, span }, span, lineage)
+    expected.push((at, Int(kind), turn, span))
   }
 
   for (at, _, _, span) in expected.sorted() {

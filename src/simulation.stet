@@ -2,12 +2,13 @@
 // and `hear` tells it how a child ended. Either one returns an outcome if the span is then done.
 part proofs/outcomes, proofs/deadlines
 
-import ./agenda { Agenda, Rank }
+import ./agenda { Agenda }
 import ./breaker { Breaker, Change, Pass }
 import ./budget { Boundary }
 import ./lineage { Lineage }
 import ./millis { Millis }
 import ./plan { Count, Plan, Scenario, Site }
+import ./rank { Rank }
 import ./spans { Outcome, Spans, Task }
 import ./time_limits { keeps_time_limits }
 import ./timeline { Timeline }
@@ -31,7 +32,8 @@ type Event =
   | start(span: Size)
   | got_worker(span: Size)
   | work_done(span: Size)
-  | retry_due(span: Size, site: Site, round: Int)
+  | instant_retry(span: Size, site: Site, round: Int)  // see `retry_event`
+  | retry_due(span: Size, site: Site)
   | backup_due(span: Size, site: Site)
   | cutoff(span: Size)
   | arrival(traffic: Size, number: Int)
@@ -53,7 +55,7 @@ type Simulation {
   max_calls: Count,
   calls: Int = 0,  // sent or blocked
   agenda: Agenda<Event>,
-  round: Int = 0,  // that of the last retry to be sent
+  retry_round: Int = 0,  // that of the last instant retry to be sent
   spans: Spans,
   lineage: Lineage,
   progress: List<Progress> = [],         // by the span's id
@@ -114,29 +116,25 @@ pub fn run(plan: Plan, scenario: Scenario, max_calls: Count = default_max_calls)
   }
 }
 
-// Orders the events at one instant, with the kinds numbered as in NOTES.md. Kind 0 takes a call
-// through all of its policies before anything else happens, and scaling comes before them all. The
-// order mustn't depend on a span's depth, or on how many events lie between two, since an idle
-// policy changes those.
-fn Simulation.rank(self, at: Millis, event: Event) -> Rank {
+// The order mustn't depend on a span's depth, or on how many events lie between two, since an idle
+// policy changes those. That's why a call sets out, through all of its policies, before anything is
+// delivered.
+fn Simulation.rank(self, event: Event) -> Rank {
+  as_sent = @agenda.added
   match event {
-    :scaling(index) => Rank { kind: -1, number: index }
-    :start(id) if @spans.all[id].task is :serve(_) => Rank { kind: 1, number: @agenda.added }
-    :got_worker(_) => Rank { kind: 1, number: @agenda.added }
-    :start(span) => Rank { kind: 0, span }
-    :work_done(span) => Rank { kind: 2, span }
-    :retry_due(span, _, round) if at == @spans.all[span].started_at => Rank {
-      kind: 3,
-      number: round,
-      span,
-    }
-    :cutoff(span) | :retry_due(span, _, _) | :backup_due(span, _) => Rank { kind: 4, span }
-    :arrival(traffic, _) => Rank { kind: 5, number: traffic }
+    :scaling(place_in_file) => Rank { kind: :scaling, turn: place_in_file }
+    :start(id) if @spans.all[id].task is :serve(_) => Rank { kind: :delivery, turn: as_sent }
+    :start(span) => Rank { kind: :setting_out, span }
+    :got_worker(_) => Rank { kind: :delivery, turn: as_sent }
+    :work_done(span) => Rank { kind: :end_of_work, span }
+    :instant_retry(span, _, round) => Rank { kind: :instant_retry, turn: round, span }
+    :cutoff(span) | :retry_due(span, _) | :backup_due(span, _) => Rank { kind: :timer, span }
+    :arrival(place_in_file, _) => Rank { kind: :new_request, turn: place_in_file }
   }
 }
 
 fn Simulation.schedule(edit self, at: Millis, event: Event) {
-  @agenda.add(at, @rank(at, event), event, @lineage)
+  @agenda.add(at, @rank(event), event, @lineage)
 }
 
 fn Simulation.after(self, delay: Millis) -> Millis { millis.add(@agenda.now, delay) }
@@ -155,10 +153,11 @@ fn Simulation.handle(edit self, event: Event) {
   match event {
     :start(id) => if @start(id) is some(outcome) { @finish(id, outcome) }
     :got_worker(id) | :work_done(id) => @finish(id, :ok)
-    :retry_due(id, site, round) => {
-      @round = round
+    :instant_retry(id, site, round) => {
+      @retry_round = round
       @launch(id, site)
     }
+    :retry_due(id, site) => @launch(id, site)
     :backup_due(id, site) => if @spans.is_open(id) { @launch(id, site) }
     :cutoff(id) => @finish(id, :timed_out)
     :arrival(index, number) => {
@@ -320,9 +319,20 @@ fn Simulation.hear_in_policy(edit self, id: Size, site: Site, outcome: Outcome) 
     :retry(retry) => {
       failures = @progress[id].heard
       at = retry.next_at(failures, @agenda.now, @spans.all[id].budget) else return outcome
-      @schedule(at, :retry_due(id, site, @round + 1))
+      @schedule(at, @retry_event(id, site, at))
       none
     }
+  }
+}
+
+// Retries at the instant of their first try take turns, in rounds. Each joins the round after the
+// one that's being sent, and so waits for all of that. In tree order alone, the first of two
+// parallel calls would use up its retries, and perhaps a shared breaker, before the second had one.
+fn Simulation.retry_event(self, id: Size, site: Site, at: Millis) -> Event {
+  if at == @spans.all[id].started_at {
+    :instant_retry(id, site, @retry_round + 1)
+  } else {
+    :retry_due(id, site)
   }
 }
 

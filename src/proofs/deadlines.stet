@@ -6,7 +6,7 @@ spec fn is_well_timed(record: Spans, at: Millis, event: Event) -> Bool {
   span = record.all.get(id) else return false
   match event {
     :start(_) => span.task is :serve(_) or span.budget.allows_start(at)
-    :retry_due(_, _, _) | :backup_due(_, _) =>
+    :instant_retry(_, _, _) | :retry_due(_, _) | :backup_due(_, _) =>
       span.task is not :attempt(_) | :wait(_) and span.budget.allows_start(at)
     else => true
   }

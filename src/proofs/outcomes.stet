@@ -5,7 +5,7 @@ part of simulation
 spec fn Event.span(self) -> Size? {
   match self {
     :start(id) | :got_worker(id) | :work_done(id) | :cutoff(id) => id
-    :retry_due(id, _, _) | :backup_due(id, _) => id
+    :instant_retry(id, _, _) | :retry_due(id, _) | :backup_due(id, _) => id
     :arrival(_, _) | :scaling(_) => none
   }
 }
