@@ -152,7 +152,10 @@ fn Simulation.handle(edit self, event: Event) {
 
   match event {
     :start(id) => if @start(id) is some(outcome) { @finish(id, outcome) }
-    :got_worker(id) | :work_done(id) => @finish(id, :ok)
+    // A wait for a worker is a span of its own, which succeeds when it gets one. The service hears
+    // that outcome like any other, and begins on the call.
+    :got_worker(wait) => @finish(wait, :ok)
+    :work_done(work) => @finish(work, :ok)
     :instant_retry(id, site, round) => {
       @retry_round = round
       @launch(id, site)
@@ -276,7 +279,9 @@ fn Simulation.hear(edit self, id: Size, outcome: Outcome) -> Outcome? {
   match @spans.all[id].task {
     :request(_) | :attempt(_) => outcome
     :policy(site) => @hear_in_policy(id, site, outcome)
-    :serve(service) if @progress[id].began_at is none => if outcome is :ok {
+    // Until a service has begun on a call, its only child is the wait for a worker. If that expired
+    // or was turned away, the caller is told so, and not that a step failed.
+    :serve(service) if not @has_begun(id) => if outcome is :ok {
       @start_serving(id, service)
     } else {
       outcome
@@ -416,10 +421,15 @@ fn Simulation.ask_for_worker(edit self, id: Size, service: Size) -> Outcome? {
   }
 }
 
+// A call's `serve` span opens when it's sent, and so covers its wait for a worker too. Only
+// `start_serving` sets `began_at`, which tells a call that's being worked on from one that isn't
+// yet.
+fn Simulation.has_begun(self, id: Size) -> Bool { @progress[id].began_at is not none }
+
+// A call that came too late, expired or was turned away ends without having begun, and so has no
+// worker to give back.
 fn Simulation.has_worker(self, id: Size, service: Size) -> Bool {
-  @plan.services[service].capacity is not none
-    and @progress[id].began_at is not none
-    and @spans.is_open(id)
+  @plan.services[service].capacity is not none and @has_begun(id) and @spans.is_open(id)
 }
 
 fn Simulation.pass_on_worker(edit self, service: Size) {
