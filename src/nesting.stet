@@ -1,5 +1,6 @@
 // Finds a breaker that would wrap itself. The outer use would take its trial and the inner one
 // would be blocked, so it might never close.
+import ./call_graph { CallGraph }
 import ./plan { Plan }
 
 // Each call of the `route` is made by the service that the one before it calls. The first and the
@@ -30,8 +31,7 @@ spec fn Uses.are_in(self, plan: Plan) -> Bool {
   every call in @calls { uses_by(plan, call, @breaker) >= 1 }
 }
 
-// A service's height is more than that of any service that it calls.
-pub fn find(plan: Plan, heights: [Int]) -> Nesting? {
+pub fn find(plan: Plan, graph: CallGraph) -> Nesting? {
   // No file is refused for two uses that it doesn't have.
   claim if result is some(nesting) { nesting.is_in(plan) }
 
@@ -59,6 +59,7 @@ pub fn find(plan: Plan, heights: [Int]) -> Nesting? {
 
   // In a large file, a search for each breaker could take minutes. So most are ruled out by their
   // levels, and the rest share their searches, with a bit each.
+  heights = service_heights(graph)
   all.retain(uses => uses.spans_levels(plan, heights))
   upward = List.filled_by(plan.calls.size, id => id).sorted_by(id => heights[plan.calls[id].callee])
   edges = upward.filter_map(id => (u32(try plan.calls[id].caller), u32(plan.calls[id].callee)))
@@ -75,6 +76,17 @@ pub fn find(plan: Plan, heights: [Int]) -> Nesting? {
   }
 
   none
+}
+
+// A service's height is the length of the longest chain of calls from it, and so is more than that
+// of any service that it calls.
+fn service_heights(graph: CallGraph) -> List<Int> {
+  var heights = List.filled(graph.callees.size, 0)
+  for id in graph.callees_first {
+    heights[id] = graph.callees[id].map(callee => heights[callee] + 1).max() else 0
+  }
+
+  heights
 }
 
 // Returns whether some call goes to a service that's as high as another's caller.

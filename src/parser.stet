@@ -1,8 +1,7 @@
-// Turns a file into a Plan. README.md describes the language.
-import graph
+// The grammar, which turns a file into a Plan. README.md describes the language.
 import ./breaker { Limits }
+import ./checks { Places, ServicePlaces }
 import ./millis { Millis }
-import ./nesting
 import ./plan {
   Call, Effect, Fault, Layer, NamedBreaker, Plan, Scaling, Scenario, Service, Step, Traffic,
 }
@@ -19,19 +18,11 @@ type NamedLayers = List<Layer> where it.size <= max_named_layers
 type Parser {
   tokens: Tokens,
   plan: Plan = Plan {},
-  service_names: Map<Text, ServiceName> = Map(),
+  places: Places = Places {},
+  service_ids: Map<Text, Size> = Map(),
   breaker_ids: Map<Text, Size> = Map(),
   named_policies: Map<Text, NamedLayers> = Map(),
   scenario_names: Set<Text> = Set(),
-  call_offsets: List<Size> = [],  // by the call's id
-}
-
-// A service may be called above its declaration, so it gets its id when it's first mentioned.
-type ServiceName {
-  id: Size,
-  first_at: Size,
-  declared_at: Size? = none,
-  first_scaled_at: Size? = none,
 }
 
 pub fn parse(text: Str) -> Plan {
@@ -39,9 +30,10 @@ pub fn parse(text: Str) -> Plan {
   source = text.replace("\r\n", "\n").replace("\r", "\n")
   var parser = Parser { tokens: Tokens(source) }
   while not parser.tokens.is_at_end() { parser.declaration() }
-  heights = parser.check_services()
-  parser.check_scalings()
-  parser.check_breakers(heights)
+  checks.check_plan(parser.plan, parser.places) catch mistake {
+    fail parser.tokens.error(mistake.at, mistake.message)
+  }
+
   if parser.plan.scenarios.is_empty() { fail parser.tokens.expected("a `scenario` to run") }
 
   take parser.plan
@@ -55,12 +47,14 @@ fn Parser.declaration(edit self) {
   fail @tokens.expected("`service`, `breaker`, `policy` or `scenario`")
 }
 
+// A service may be called above its declaration, so it gets its id when it's first mentioned.
 fn Parser.service_id(edit self) -> Size {
   name = @tokens.name("a service's name")
-  if @service_names.get(name.text) is some(known) { return known.id }
+  if @service_ids.get(name.text) is some(known) { return known }
 
   id = @plan.services.size
-  @service_names[name.text] = ServiceName { id, first_at: name.at }
+  @service_ids[name.text] = id
+  @places.services.push(ServicePlaces { first_at: name.at })
   @plan.services.push(Service { name: name.text })
   id
 }
@@ -69,7 +63,7 @@ fn Parser.service(edit self) {
   at = @tokens.offset()
   id = @service_id()
   var service = Service { name: @plan.services[id].name }
-  if replace(edit @service_names[service.name].declared_at, at) is not none {
+  if replace(edit @places.services[id].declared_at, at) is not none {
     fail @tokens.error(at, "service `{service.name}` is declared twice")
   }
 
@@ -135,7 +129,7 @@ fn Parser.finish_call(edit self, at: Size, caller: Size?, callee: Size) -> Size 
   var layers = List<Layer>()
   while @tokens.eat_symbol("|") { @add_policy(edit layers) }
   @plan.calls.push(Call { caller, callee, line: @tokens.line_at(at), layers })
-  @call_offsets.push(at)
+  @places.calls.push(at)
   @plan.calls.size - 1
 }
 
@@ -289,66 +283,13 @@ fn Parser.scaling(edit self, edit scaled: Set<(Size, Millis)>) -> Scaling {
   workers = @tokens.count()
   at = if @tokens.eat("at") { @tokens.duration() } else { 0 }
 
-  name = @plan.services[service].name
   if scaled.has((service, at)) {
+    name = @plan.services[service].name
     fail @tokens.error(name_at, "service `{name}` is scaled twice at {millis.show(at)}")
   }
 
   scaled.add((service, at))
-  edit mention = @service_names[name]
-  mention.first_scaled_at = mention.first_scaled_at else name_at
+  edit written = @places.services[service]
+  written.first_scaled_at = written.first_scaled_at else name_at
   Scaling { service, workers, at }
-}
-
-// Every service has to be declared. None may lead back to itself, since a service always takes the
-// same steps, and so would never stop. Returns the length of the longest chain of calls from each.
-fn Parser.check_services(self) -> List<Int> {
-  var declared_at = List<Size>()
-  for name, mention in @service_names {
-    declared_at.push(
-      mention.declared_at
-        else fail @tokens.error(mention.first_at, "there's no service named `{name}`")
-    )
-  }
-
-  var callees = List.filled(@plan.services.size, List<Int>())
-  for call in @plan.calls {
-    if call.caller is some(caller) { callees[caller].push(call.callee) }
-  }
-
-  callees_first = graph.Graph.of_lists(callees).reverse_toposort() catch cycle {
-    names = cycle.nodes.map(id => @plan.services[id].name)
-    route = names.join(" -> ")
-    fail @tokens.error(declared_at[cycle.nodes[0]], "calls go in a circle: {route} -> {names[0]}")
-  }
-
-  var heights = List.filled(@plan.services.size, 0)
-  for id in callees_first {
-    heights[id] = callees[id].map(callee => heights[callee] + 1).max() else 0
-  }
-
-  heights
-}
-
-// This waits for the end of the file, since a service may be scaled above its declaration.
-fn Parser.check_scalings(self) {
-  for name, mention in @service_names {
-    if mention.first_scaled_at is some(at) and @plan.services[mention.id].capacity is none {
-      fail @tokens.error(at, "service `{name}` can't be scaled, since it doesn't declare `workers`")
-    }
-  }
-}
-
-fn Parser.check_breakers(self, heights: [Int]) {
-  found = nesting.find(@plan, heights) else return
-  (outer, inner) = (found.route[0], found.route[found.route.size - 1])
-  breaker = "breaker `{@plan.breakers[found.breaker].name}`"
-  problem = if outer == inner {
-    "names {breaker} twice; declare a second breaker for one use"
-  } else {
-    "can lead to the call on line {@plan.calls[inner].line}, and both name {breaker};"
-      + " declare a second breaker for one of them"
-  }
-
-  fail @tokens.error(@call_offsets[inner], "the call on line {@plan.calls[outer].line} {problem}")
 }

@@ -34,7 +34,6 @@ test "a scenario has requests and faults" {
 test "a mistake is reported with its line and column" {
   expect problem("") == "1:1: expected a `scenario` to run, but found the end of the file"
   expect problem("\n  service é") == "2:11: expected a service's name, but found `é`"
-  expect problem(`service a { call b }`) == "1:18: there's no service named `b`"
   expect problem(`service a {} service a {}`) == "1:22: service `a` is declared twice"
   expect problem(`scenario s {}`) == "1:10: scenario `s` has no `request`"
   expect problem(`scenario s { request a } scenario s`) == "1:35: scenario `s` is declared twice"
@@ -50,23 +49,6 @@ test "numbers are checked as they're read" {
   expect problem(`service a { work 9999999999999999h }`) == "1:18: `9999999999999999h` is too large"
   expect problem(`scenario s { request a times 0`) == "1:30: a count has to be at least 1"
   expect problem(`scenario s { request a times 2s`) == "1:30: expected a count, but found `2s`"
-}
-
-test "services can't call each other in a circle" {
-  expect problem(`service a { call a }`) == "1:9: calls go in a circle: a -> a"
-  expect problem(`service a { call b } service b { call a }`)
-    == "1:9: calls go in a circle: a -> b -> a"
-}
-
-test "a circle is refused even if no scenario gets there" {
-  text = """
-    service cart \{ call stock }
-    service stock \{ call prices }
-    service prices \{ call cart }
-    service db \{}
-    scenario elsewhere \{ request db }
-    """
-  expect problem(text) == "1:9: calls go in a circle: cart -> stock -> prices -> cart"
 }
 
 test "a call's policies are listed from the innermost out" {
@@ -210,19 +192,7 @@ test "a scenario may scale a service at any times, even above its declaration" {
     == [Scaling { service: 0, workers: 8, at: 15_000 }, Scaling { service: 0, workers: 1, at: 0 }]
 }
 
-test "a scaling needs a service that declares workers, and a count" {
-  expect problem(`scenario s { scale a to 2  request a }`) == "1:20: there's no service named `a`"
-  expect problem(`scenario s { request a  scale a to 2  scale a to 3 at 1s } service a {}`)
-    == "1:31: service `a` can't be scaled, since it doesn't declare `workers`"
-  expect problem("""
-    service db \{ work 10ms }
-
-    scenario unlimited \{
-      request db
-      scale db to 8 at 1s
-    }
-    """)
-    == "5:9: service `db` can't be scaled, since it doesn't declare `workers`"
+test "a scaling needs a count, and isn't a request" {
   expect problem(`scenario s { scale a to 0 }`) == "1:25: a count has to be at least 1"
   expect problem(`scenario s { scale a 2 }`) == "1:22: expected `to`, but found `2`"
   expect problem(`service a workers 1 {} scenario s { scale a to 2 }`)
