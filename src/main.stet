@@ -38,7 +38,7 @@ fn read_text(file: cli.FileOrDash?) -> Text {
 
 fn run(options: Options) {
   text = read_text(options.file)
-  plan = parser.parse(text.trim_prefix("\u{feff}")) catch e {
+  plan = parser.parse(text) catch e {
     source = options.file?.text() else "-"
     fail Failure { exit_code: bad_plan, message: "{source}:{e.line}:{e.column}: {e.message}" }
   }

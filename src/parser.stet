@@ -26,8 +26,7 @@ type Parser {
 }
 
 pub fn parse(text: Str) -> Plan {
-  // The scanner only ends a comment or counts a line at an LF.
-  source = text.replace("\r\n", "\n").replace("\r", "\n")
+  source = tokens.clean(text)
   var parser = Parser { tokens: Tokens(source) }
   while not parser.tokens.is_at_end() { parser.declaration() }
   checks.check_plan(parser.plan, parser.places) catch mistake {

@@ -1,4 +1,5 @@
-// Reads the language's words, numbers and durations. Line breaks are just spaces.
+// Reads the language's words, numbers and durations. A line break ends a comment, and otherwise
+// separates words as a space does.
 import scan { ParseError }
 import ./millis { Millis }
 import ./plan { Count }
@@ -18,6 +19,13 @@ pub type Tokens { input: scan.Scanner, lines: scan.LineIndex }
 // A word, and its offset in the file.
 pub data Word { text: Text, at: Size }
 
+// Drops a byte-order mark, and makes each line end in LF. The scanner only ends a comment or counts
+// a line at an LF.
+pub fn clean(text: Str) -> Text {
+  text.trim_prefix("\u{feff}").replace("\r\n", "\n").replace("\r", "\n")
+}
+
+// The text has to be `clean`.
 pub fn Tokens.new(text: Str) -> Tokens {
   Tokens { input: scan.new(text, scan.Comments { line: "#" }), lines: scan.LineIndex(text) }
 }
