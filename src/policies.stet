@@ -1,5 +1,5 @@
 // The policies that a call can be wrapped in, and when they allow another attempt.
-import ./budget { Budget }
+import ./budget { Budget, is_no_later }
 import ./millis { Millis }
 import ./plan { Count }
 
@@ -12,22 +12,17 @@ pub type Timeout = Int where it >= 1
 pub data Retry { limit: Count, backoff: Millis = 0, doubles: Bool = false }
 pub data Backup { limit: Count, delay: Millis }
 
-spec fn is_in_time(at: Int, budget: Budget) -> Bool {
-  if budget.cutoff is some(end) { at < end } else { true }
-}
-
 // Returns when to try again, now that `failures` tries have failed, or none to give up.
 pub fn Retry.next_at(self, failures: Count, now: Millis, budget: Budget) -> Millis? {
-  // Every declared retry that can start in time is made, after exactly its backoff.
+  // A retry is due after exactly its backoff, unless it's one too many or the cutoff comes by then.
   spec due = now + (if @doubles { @backoff * Int(2).power(failures - 1) } else { @backoff })
   claim fails == (failures <= @limit and due > Int.max_value())
   claim if succeeds {
-    if failures <= @limit and is_in_time(due, budget) { result == due } else { result is none }
-  }
-
-  // None is one too many, too soon or too late.
-  claim if succeeds and result is some(at) {
-    failures <= @limit and at >= now + @backoff and not (budget.cutoff is some(end) and at >= end)
+    if failures > @limit or is_no_later(budget.cutoff, due) {
+      result is none
+    } else {
+      result == due
+    }
   }
 
   if failures > @limit { return none }
@@ -47,13 +42,11 @@ pub fn Retry.next_at(self, failures: Count, now: Millis, budget: Budget) -> Mill
 
 // Returns when the next backup is due, now that `sent` copies have gone out, or none if none is.
 pub fn Backup.next_at(self, sent: Count, now: Millis, budget: Budget) -> Millis? {
-  // Every declared backup that can start in time falls due.
-  claim fails == (sent <= @limit and now + @delay > Int.max_value())
-  claim if succeeds and sent <= @limit and is_in_time(now + @delay, budget) { result is not none }
-
-  // None is one too many, off its interval or too late.
-  claim if succeeds and result is some(at) {
-    sent <= @limit and at == now + @delay and not (budget.cutoff is some(end) and at >= end)
+  // A backup is due after exactly its delay, unless it's one too many or the cutoff comes by then.
+  spec due = now + @delay
+  claim fails == (sent <= @limit and due > Int.max_value())
+  claim if succeeds {
+    if sent > @limit or is_no_later(budget.cutoff, due) { result is none } else { result == due }
   }
 
   if sent > @limit { none } else { start_after(@delay, now, budget) }
