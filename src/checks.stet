@@ -26,8 +26,7 @@ fn check_declarations(plan: Plan, places: Places) {
   }
 }
 
-// No service may lead back to itself, since it always takes the same steps, and so would never
-// stop.
+// A service always takes the same steps, so one that led back to itself would never stop.
 fn graph_without_circles(plan: Plan, places: Places) -> CallGraph {
   CallGraph(plan) catch cycle {
     names = cycle.nodes.map(id => plan.services[id].name)

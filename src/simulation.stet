@@ -422,8 +422,7 @@ fn Simulation.ask_for_worker(edit self, id: Size, service: Size) -> Outcome? {
 }
 
 // A call's `serve` span opens when it's sent, and so covers its wait for a worker too. Only
-// `start_serving` sets `began_at`, which tells a call that's being worked on from one that isn't
-// yet.
+// `began_at`, which `start_serving` sets, tells a working call from a waiting one.
 fn Simulation.has_begun(self, id: Size) -> Bool { @progress[id].began_at is not none }
 
 // A call that came too late, expired or was turned away ends without having begun, and so has no
