@@ -1,6 +1,10 @@
 # Nested Retries and Deadlines
 
-One slow service can turn a single checkout into hundreds of calls. Describe who calls whom, wrap the calls in timeouts, retries, backup requests and circuit breakers, and script some delays and outages. `retries` plays that out on a virtual clock. It prints the call tree, which policy caused each extra attempt, and what kept running after its caller gave up.
+One slow service can turn a single checkout into hundreds of calls. `retries` is a command that shows engineers how that would happen in their own system, without calling any real service.
+
+You write a file that says who calls whom, wraps the calls in timeouts, retries, backup requests and circuit breakers, and scripts some delays and outages. `retries` plays that out on a virtual clock. It prints the call tree, which policy caused each extra attempt, and what kept running after its caller gave up.
+
+To build it and run the first example, type this in the project's folder:
 
     stet build -o tmp/retries
     tmp/retries examples/checkout.calls
@@ -49,7 +53,9 @@ Of 2,030ms of work, 2,005ms was wasted.
 4 calls kept running after a caller gave up, for 1,655ms of that work. All was quiet at 755ms.
 ```
 
-There are four more to try:
+`stock` is slow until 300ms, so both `checkout` and its client time out and try again. The one request succeeds in the end, but it takes seven calls, and nearly all of their work is wasted.
+
+There are four more examples to try:
 
     tmp/retries examples/marketplace.calls -s slow_database -d 2   # one checkout, 306 calls
     tmp/retries examples/breaker.calls --summary                   # two policies, in either order
@@ -69,7 +75,7 @@ There are four more to try:
 
 If a scenario passes that limit, the reports before it are still printed, and later scenarios aren't run.
 
-`--max-calls` counts only calls, so it doesn't bound memory. A million calls of one step each take about 3 seconds and 1.2 GB. Steps add to that, and so do policies: with 30 `work` steps each, a million calls take 5.5 GB.
+`--max-calls` counts only calls, so it doesn't bound memory. A million calls of one step each take about 3 seconds and 1.2 GB. Steps add to that, and so do policies: with 30 `work` steps each, a million calls take 5.5 GB. A call that's the trial of thousands of breakers at once can take over a gigabyte by itself.
 
 It exits with 0 after a report, even if the requests in it failed. 1 means a mistake in the file or a scenario that's too large, 2 a wrong option or a file that can't be read, and 3 that output was lost. A closed pipe, as with `| head`, ends it quietly with 141.
 
@@ -151,37 +157,40 @@ The calls of a parallel step go in the order in which they're written, and a pol
 
 ## What's proved, and what's tested
 
-The simulation keeps a record of each run, and the report is made from that record. Reading the file and writing the report are only tested, apart from the totals and the search for nested breakers below.
+A rule that's *proved* holds whatever is simulated. One that's *tested* has held for the files that were tried, which include many random ones. Reading your file and printing its report are only tested.
 
-**Proved of the record of every run that finishes:**
-- An inherited deadline is never later than its parent's.
-- Every call has exactly one outcome, which never changes. Its caller is told only that outcome, at most once, and only while it's still waiting. One part of this is checked on every run, and not proved: that no call is left in a queue at the end.
-- No caller waits for an attempt past its own timeout, or past a deadline that it heeds, or sends one at that time or later.
+The program has three main rules:
+
+1. **An inherited deadline is never later than its parent's.** This is proved of every run.
+2. **Each call gives its caller exactly one outcome, even when a backup request also answers.** This is proved of every run that finishes, but for one part: that no call is left in a queue is checked at the end of each run. That the outcome is the right one is only tested.
+3. **An open breaker lets nothing through except its declared trial calls.** This is proved of a breaker by itself. That a run asks the breaker about each call, and obeys it, is only tested. Retries and backups inside a breaker count as part of the call that it let in, so they're still sent while it's open.
+
+These are also proved of every run that finishes:
+
+- No caller waits past its timeout, or past a deadline that it heeds, or sends a call that late.
 - A service that heeds deadlines begins no step at its deadline or later, and keeps no call in its queue past it.
 - The clock never runs backward, and skips nothing that's scheduled.
 
-It's only tested that a run finishes, that it has the calls and the policies that the file asks for, and that each outcome and time is the right one. So it's only tested that no caller gives up early, and in what order things happen within an instant.
+These are proved of each part by itself, and it's only tested that a run uses the part correctly:
 
-**Proved of each part by itself.** It's only tested that the simulation gives these parts the right numbers, tells them what happens at the right time, and obeys them.
-- **Breakers.** A breaker opens on its declared failures in a row, and admits nothing during its cooldown. Then it admits no more than its declared trials, until one fails or all have passed. It blocks nothing else, ignores the results of calls from before its last change, and reports each change rightly. It admits all that it wraps as one call, so the retries and backups inside it are sent even while it's open.
-- **Retries and backups.** One is allowed exactly when it's within its count and can start in time. It's due after exactly its delay or its backoff, doubled if that's declared. If that time is too large to count, it's an error.
-- **Workers.** A call only gets a worker if fewer are busy than the number that the service was last given. It waits only if every worker is busy, and is rejected only if the queue is full too. If every worker is busy and the service is down, it's answered `down`, and neither waits nor is rejected. No more calls wait than the queue allows.
-- **Queues.** A freed worker goes to the oldest waiting call that isn't expiring, or the newest if that's declared. It goes to no call only if there's none, or if it's one worker too many after a scaling down.
-- **Scaling.** It takes no worker from a call, and leaves the queue's limit and order alone. New workers go to waiting calls in the same order as freed ones, until either runs out, provided that no call joined the queue twice. Scaling to the number that was last given changes nothing.
+- A breaker opens and closes after its declared failures and trials, and blocks no call without cause.
+- A retry or a backup is allowed just when it's within its count and can start in time, and is due after exactly its backoff or delay.
+- A call gets a worker only if one is free, and a queue never holds more than its limit. A freed worker goes to the oldest call that can take it, or to the newest if that's declared, unless a scaling down has made it one too many. Scaling takes no worker from a call.
+- The totals count each call and its work once, and "All was quiet" is no earlier than the end of any call. Working out each call's times, work and blame is only tested.
+- A breaker that's said to be inside itself really is. That none is missed is only tested.
 
-**Proved of the totals:** each call and its work is counted once, overall and across the services, and each extra call once across the policies. "All was quiet" is the last time at which one of those calls ended or was blocked, or its service answered. Finding the calls in the record, and working out each one's times, work, blame and row, is only tested. So are what was wasted, too late or kept running, and the table of queues.
+Everything else is only tested. That includes that a run finishes, that no caller gives up early, what counts as wasted or too late, and the order of things within an instant.
 
-**Proved of the search for nested breakers:** if a file is refused for a breaker inside itself, then one call names it twice, or a call that names it leads to another that does. The search checks each step between the two as it goes, and would panic if it found none. It's only tested that it misses no such breaker, and that the message has the right lines.
+Random files are compared, call by call, with a second and much simpler simulator. That one can't decide which of two things at one instant comes first, so the order has tests of its own. Speed is tested on files that repeat each part of the language 200,000 times, and the limit on calls at 2,000,000 and at one more.
 
-**Also checked on every run:** nothing is scheduled in the past, and no call gets a worker after it has left a queue, or begins once it has expired.
+## Working on it
 
-**How the rest is tested:**
-- Random files, with and without breakers, workers and scaling, are compared with a separate plain model. That covers each attempt's place in the tree, its times, deadline, outcome, blame, work and time in a queue, and whether it was ignored or a trial. It also covers each change of a breaker, each queue's figures, and the totals.
-- The model takes some things from the run. One is which of two concurrent calls went first at the same instant. Another is the order when a call is handed a worker at the instant of a timeout or a backup above it. It also takes the breakers' verdicts and each call's turn for a worker, but then checks those against a plain breaker or queue of its own.
-- The order within an instant is tested apart from the model. Each of its rules has an example, and parallel calls in random files have to keep their written order. Adding or removing idle policies has to leave a report the same, but for deadlines.
-- The calls that are working and waiting are counted against each service's limits. Workers that are never all busy have to change nothing but the table of queues.
-- In random files, no call that reaches a service while it's down may succeed, and no row of the printed tree may end after "All was quiet". A run has to finish just if its calls are within the limit.
-- Random files have to give the same plan, or the same mistake, with each line ending and with a mixture.
-- Taking out a `scale` line has to change nothing before its time. Adding one for the number that a service was last given has to change nothing at all, and one at 0ms has to do the same as declaring its number.
-- Plain searches check which files are refused for their breakers or the size of a named policy, which rows add their call's line, and which faults a call meets.
-- The parser, the options and the printed report are tested on examples. Speed is tested on files that repeat each part of the language 200,000 times, and on queues of 200,000 calls. The default limit is tested at 2,000,000 calls and at one more.
+`stet prove` checks the proofs, and `stet test --scripts` runs all the tests. [NOTES.md](NOTES.md) has the rules that a change must keep.
+
+| Where | What's tested there |
+|-|-|
+| `src/rules/` | Each file tests one subject on whole runs, such as deadlines, breakers, faults, queues, scaling or the order within an instant. |
+| `src/NAME.tests` | These test the module of that name. `main.tests` has the options and exit codes, and `parser.tests`, `tokens.tests`, `checks.tests` and `nesting.tests` have the files that are refused. `audit.tests`, `totals.tests` and `backlog.tests` compare runs with the simpler simulator. |
+| `src/examples.tests` | This runs the files in `examples/`, and the example on this page. |
+| `src/testing/` | This has no tests, but what they share: helpers that run a file, the random files, and the simpler simulator, which is `model.tests`. |
+| `test/` | These scripts try the built program on very large files. |

@@ -8,6 +8,7 @@ const marketplace_example: [u8] = embed "../examples/marketplace.calls"
 const breaker_example: [u8] = embed "../examples/breaker.calls"
 const legacy_example: [u8] = embed "../examples/legacy.calls"
 const overload_example: [u8] = embed "../examples/overload.calls"
+const readme: [u8] = embed "../README.md"
 
 fn output_for(example: [u8]) -> Text { run_command("", input: example.utf8_lossy()).stdout }
 
@@ -34,6 +35,10 @@ test "the examples show what they say they do" with scenarios {
       1 request (1 timed out) became 7 calls, 5 of them extra.
       """
   })
+}
+
+test "the README shows its first example and that one's report as they are" {
+  expect readme.contains(checkout_example) and readme.contains(checkout_report)
 }
 
 test "the overload's example shows a queue that never clears, and three that do" with scenarios {
